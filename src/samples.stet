@@ -1,0 +1,80 @@
+// Reads soil samples from a CSV file.
+import csv
+import ./geometry { Point, parse_coordinate }
+
+// An amount of a nutrient, in the lab's own unit. The top keeps sums far from overflowing.
+pub type Amount = F64 where 0.0 <= it <= 1e15, "has to be from 0 to 1e15"
+
+// `line` is where the file has it, which tells apart samples that were given the same name.
+pub data Sample { name: Text, line: Int, at: Point, reading: Amount }
+
+pub Sample is Shown {
+  fn text(self) -> Text { "{@name} (line {@line})" }
+}
+
+pub type BadFile =
+  | not_csv(csv.ParseError)
+  | missing_column(Text)
+  | no_name(line: Int)
+  | bad_coordinate(line: Int, column: Text)
+  | bad_reading(line: Int, column: Text)
+  | no_samples
+
+pub fn BadFile.message(self) -> Text {
+  match self {
+    :not_csv(error) => "line {error.line}: {error.kind.message()}"
+    :missing_column(column) => "the first line has no column named \"{column}\""
+    :no_name(line) => "line {line}: the sample has no name"
+    :bad_coordinate(line, column) =>
+      "line {line}: {column} has to be a number from -1000000000 to 1000000000"
+    :bad_reading(line, column) => "line {line}: {column} has to be a number from 0 to 1e15"
+    :no_samples => "there are no samples"
+  }
+}
+
+// Reads the columns name, x, y and `nutrient`, and ignores any others.
+pub fn parse(text: Str, nutrient: Str) -> List<Sample> {
+  claim if succeeds { result.size > 0 }
+
+  samples = parse_rows(text, column_key(nutrient)) catch csv.ParseError(error) {
+    fail BadFile.not_csv(error)
+  }
+
+  if samples.is_empty() { fail BadFile.no_samples }
+  samples
+}
+
+fn column_key(heading: Str) -> Text { heading.trim().lower_ascii() }
+
+fn parse_rows(text: Str, nutrient: Str) -> List<Sample> {
+  var reader = csv.named_reader(text, ',')
+  reader.rename_columns(heading => column_key(heading))
+  for column in ["name", "x", "y", nutrient] {
+    if not reader.names.any(name => name == column) { fail BadFile.missing_column(column) }
+  }
+
+  var samples = List<Sample>()
+  while reader.next() {
+    // A spreadsheet exports an empty row as a line of commas.
+    if reader.row.all(value => value.is_blank()) { continue }
+    samples.push(parse_row(reader, nutrient))
+  }
+
+  samples
+}
+
+fn parse_row(reader: csv.Reader, nutrient: Str) -> Sample {
+  line = reader.line
+  name = field(reader, "name")
+  if name.is_empty() { fail BadFile.no_name(line) }
+  x = parse_coordinate(field(reader, "x")) else fail BadFile.bad_coordinate(line, "x")
+  y = parse_coordinate(field(reader, "y")) else fail BadFile.bad_coordinate(line, "y")
+  reading = parse_amount(field(reader, nutrient)) else fail BadFile.bad_reading(line, nutrient)
+  Sample { name, line, at: Point { x, y }, reading }
+}
+
+fn field(reader: csv.Reader, column: Str) -> Text {
+  (reader.get(column) else panic("the header has been checked")).trim()
+}
+
+fn parse_amount(text: Str) -> Amount? { Amount.of(try text.to_float()) }
