@@ -1,9 +1,25 @@
 // Values that the tests of several modules start from.
 import ./geometry { Length, Point }
+import ./samples { Sample }
+import ./survey { Survey }
 import ./variogram { Parameters, Shape }
 
 pub fn point(x: Int, y: Int) -> Point { Point { x: Length(x), y: Length(y) } }
 
 pub fn isotropic(shape: Shape) -> Parameters {
   Parameters { shape, sill: 10.0, nugget: 0.0, range: 100, minor_range: 100, azimuth: 0.0 }
+}
+
+// The samples are named S0, S1 and so on.
+pub fn survey_of(readings: [(Point, F64)]) -> Survey {
+  Survey(List.filled_by(readings.size, i => {
+    Sample { name: "S{i}", line: i + 2, at: readings[i].0, reading: readings[i].1 }
+  }))
+}
+
+// A square of `side` by `side` samples, from the origin.
+pub fn lattice(side: Int, spacing: Int) -> Survey {
+  survey_of(List.filled_by(side * side, i => {
+    (point(i % side * spacing, i / side * spacing), F64(20 + i % 7))
+  }))
 }
