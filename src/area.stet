@@ -1,0 +1,111 @@
+// The sampled area, which is the convex hull of the samples and includes its edge.
+import ./geometry { Point }
+
+// The corners go counterclockwise. There are fewer than three if the samples lie on one line.
+pub type Area { pub readonly corners: List<Point> }
+
+// This is Andrew's monotone chain.
+pub fn Area.around(points: [Point]) -> Area {
+  claim every corner in result.corners { points.has(corner) }
+
+  if points.size < 2 { return Area { corners: copy points } }
+  eastward = points.sorted_by(point => (point.x, point.y))
+  Area { corners: half_hull(eastward) + half_hull(eastward.reversed()) }
+}
+
+// Leaves out the last point, with which the other half begins.
+fn half_hull(points: [Point]) -> List<Point> {
+  claim every corner in result { points.has(corner) }
+
+  var chain = List<Point>()
+  for point in points {
+    while chain.size >= 2 and turn(chain[chain.size - 2], chain[chain.size - 1], point) <= 0 {
+      _ = chain.pop()
+    }
+
+    chain.push(point)
+  }
+
+  _ = chain.pop()
+  chain
+}
+
+pub fn Area.covers(self, point: Point) -> Bool {
+  // No straight fence has a covered point on one side and every corner on the other.
+  claim if result {
+    every east: Int {
+      every north: Int {
+        any corner in @corners { lead(corner, point, east, north) >= 0 }
+      }
+    }
+  }
+
+  first = @corners.first() else return false
+  if @corners.size < 3 {
+    return is_on_segment(first, @corners[@corners.size - 1], point)
+  }
+
+  for i in 2..@corners.size {
+    if is_in_triangle(first, @corners[i - 1], @corners[i], point) { return true }
+  }
+
+  false
+}
+
+// How far `a` is ahead of `b` in the direction (east, north), times that direction's length.
+pub spec fn lead(a: Point, b: Point, east: Int, north: Int) -> Int {
+  (a.x.units - b.x.units) * east + (a.y.units - b.y.units) * north
+}
+
+// Returns twice the triangle's area, which is positive if a, b, c turn left.
+fn turn(a: Point, b: Point, c: Point) -> i128 {
+  i128(b.x.units - a.x.units) * (c.y.units - a.y.units)
+    - i128(b.y.units - a.y.units) * (c.x.units - a.x.units)
+}
+
+fn is_in_triangle(a: Point, b: Point, c: Point, point: Point) -> Bool {
+  claim every east: Int, north: Int {
+    if result {
+      lead(a, point, east, north) >= 0
+        or lead(b, point, east, north) >= 0
+        or lead(c, point, east, north) >= 0
+    }
+  } by {
+    leads_balance(a, b, c, point, east, north)
+  }
+
+  turn(a, b, c) > 0 and turn(point, b, c) >= 0 and turn(point, c, a) >= 0 and turn(point, a, b) >= 0
+}
+
+// A point is the average of a triangle's corners, each weighted by the area that faces it.
+proof fn leads_balance(a: Point, b: Point, c: Point, point: Point, east: Int, north: Int) {
+  claim turn(point, b, c) + turn(point, c, a) + turn(point, a, b) == turn(a, b, c)
+  claim turn(point, b, c) * lead(a, point, east, north)
+      + turn(point, c, a) * lead(b, point, east, north)
+      + turn(point, a, b) * lead(c, point, east, north)
+    == 0
+}
+
+fn is_on_segment(a: Point, b: Point, point: Point) -> Bool {
+  claim every east: Int, north: Int {
+    if result {
+      lead(a, point, east, north) >= 0 or lead(b, point, east, north) >= 0
+    }
+  } by {
+    leads_are_in_proportion(a, b, point, east, north)
+  }
+
+  turn(point, a, b) == 0
+    and min(a.x, b.x) <= point.x <= max(a.x, b.x)
+    and min(a.y, b.y) <= point.y <= max(a.y, b.y)
+}
+
+// Along one line, a lead grows in step with x, and with y.
+proof fn leads_are_in_proportion(a: Point, b: Point, point: Point, east: Int, north: Int) {
+  claim if turn(point, a, b) == 0 {
+    lead(a, point, east, north) * (b.x.units - point.x.units)
+        == lead(b, point, east, north) * (a.x.units - point.x.units)
+      and lead(a, point, east, north) * (b.y.units - point.y.units)
+        == lead(b, point, east, north) * (a.y.units - point.y.units)
+  }
+}
