@@ -1,0 +1,65 @@
+// Chooses the samples that a cell is estimated from.
+import ./geometry { Distance, Point }
+import ./model { Model }
+import ./samples { Amount }
+
+pub type Count = Int where it >= 1, "has to be at least 1"
+
+// The search covers an ellipse with the variogram's proportions, which reaches `radius` along its
+// azimuth. A cell needs `fewest` samples in it, and uses the nearest `most`.
+pub data Search { radius: Distance, fewest: Count, most: Count } where fewest <= most
+
+pub data Neighbor { at: Point, reading: Amount, lag_squared: F64 }
+
+// Keeps rounding from dropping a sample that's right on the ellipse, as happens when samples are
+// taken on a lattice.
+const edge_allowance = 1e-12
+
+pub fn is_nearby(model: Model, search: Search, cell: Point, sample: Point) -> Bool {
+  reach = F64(search.radius) / F64(model.variogram.parameters.range)
+  model.variogram.lag_squared(cell, sample) <= reach * reach * (1.0 + edge_allowance)
+}
+
+// Returns the nearest first.
+pub fn find(model: Model, search: Search, cell: Point) -> List<Neighbor> {
+  claim result.size == min(
+    search.most,
+    model.survey.samples.count(sample => is_nearby(model, search, cell, sample.at)),
+  )
+
+  var nearest = List<Neighbor>()
+  for index, sample in model.survey.samples {
+    invariant nearest.size == min(
+      search.most,
+      model.survey.samples[..index].count(earlier => is_nearby(model, search, cell, earlier.at)),
+    )
+
+    if not is_nearby(model, search, cell, sample.at) { continue }
+    lag_squared = model.variogram.lag_squared(cell, sample.at)
+    offer(
+      edit nearest,
+      Neighbor { at: sample.at, reading: sample.reading, lag_squared },
+      search.most,
+    )
+  }
+
+  nearest
+}
+
+fn offer(edit nearest: List<Neighbor>, candidate: Neighbor, most: Count) {
+  require nearest.size <= most
+  claim nearest.size == min(most, old nearest.size + 1)
+
+  if nearest.size == most {
+    if not candidate.comes_before(nearest[most - 1]) { return }
+    _ = nearest.pop()
+  }
+
+  nearest.insert(nearest.partition_point(other => other.comes_before(candidate)), candidate)
+}
+
+// Position breaks a tie, so that the order of the file's rows can't change the map.
+fn Neighbor.comes_before(self, other: Neighbor) -> Bool {
+  if @lag_squared != other.lag_squared { return @lag_squared < other.lag_squared }
+  (@at.x, @at.y) < (other.at.x, other.at.y)
+}
