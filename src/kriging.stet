@@ -1,0 +1,77 @@
+// Ordinary kriging of one point from its neighbors.
+import math
+import ./cholesky
+import ./geometry { Point }
+import ./model { advice }
+import ./neighbors { Neighbor }
+import ./variogram { Shape, Variogram }
+
+pub type Prediction { pub readonly estimate: F64, pub readonly variance: F64 }
+  claim @variance >= 0.0
+
+// A shape that isn't valid in a plane can pass for the samples, and still fail once a cell is
+// added to them.
+pub data NegativeVariance { shape: Shape, cell: Point }
+
+// `error` is the expected squared error of the weighted average, as a share of the sill.
+data Solution { weights: List<F64>, error: F64 }
+
+// How far below 0 rounding can take an error of 0, for weights of ordinary size.
+const rounding_allowance = 1e-12
+
+// The neighbors have to come from a `Model` with this variogram.
+pub fn predict(variogram: Variogram, neighbors: [Neighbor], cell: Point) -> Prediction {
+  require neighbors.size > 0
+
+  nearest = neighbors[0]
+  if nearest.at == cell {
+    return Prediction { estimate: nearest.reading, variance: 0.0 }
+  }
+
+  Solution { weights, error } = solve(variogram, neighbors, cell)
+  if error < -rounding_allowance * (1.0 + math.dot(weights, weights)) {
+    fail NegativeVariance { shape: variogram.parameters.shape, cell }
+  }
+
+  // Averaging the differences from one reading gives the same estimate, as the weights sum to one.
+  // But equal readings then give exactly that reading, so rounding can't leave them under a target.
+  estimate = nearest.reading + math.sum_of_pairs(
+    weights,
+    neighbors,
+    (weight, other) => weight * (other.reading - nearest.reading),
+  )
+  variance = error * variogram.parameters.sill
+  if not estimate.is_finite() or not variance.is_finite() {
+    panic("the model's margin keeps the weights finite")
+  }
+
+  Prediction { estimate, variance: if variance > 0.0 { variance } else { 0.0 } }
+}
+
+// With C for the neighbors' correlations and c for theirs with the cell, the best weights w satisfy
+// C w + m = c and sum to one, where m is a Lagrange multiplier. So w = C⁻¹c - m C⁻¹1.
+fn solve(variogram: Variogram, neighbors: [Neighbor], cell: Point) -> Solution {
+  matrix = cholesky.factor(
+    neighbors.size,
+    (i, j) => variogram.correlation(neighbors[i].at, neighbors[j].at),
+  ) catch _ {
+    panic("part of a positive definite matrix is positive definite")
+  }
+
+  with_cell = neighbors.map(neighbor => variogram.correlation(neighbor.at, cell))
+  var weights = matrix.solve(with_cell)
+  correction = matrix.solve(List.filled(neighbors.size, 1.0))
+  multiplier = (math.sum(weights) - 1.0) / math.sum(correction)
+  for i in 0..weights.size { weights[i] -= multiplier * correction[i] }
+
+  error = 1.0 - math.dot(weights, with_cell) - multiplier
+  Solution { weights, error }
+}
+
+pub fn NegativeVariance.message(self) -> Text {
+  """
+    the model is refused: it gives a negative variance at {@cell}, because its covariance
+    matrix stops being positive definite when that cell is added to the samples.
+    {advice(@shape)}
+    """
+}
