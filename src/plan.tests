@@ -1,0 +1,60 @@
+import ./fixtures { isotropic, point, survey_of }
+import ./geometry { Length }
+import ./grid { Bounds }
+import ./survey { Survey }
+import ./variogram { Variogram }
+
+fn plan_of(survey: Survey, search: Search) -> Plan {
+  grid = Grid.covering(Bounds.around(survey.samples.map(sample => sample.at)), 10)
+  Plan(Model(survey, Variogram(isotropic(:spherical))), search, grid, 20.0)
+}
+
+// Draws a short cell as -, one that has enough as +, too few neighbors as ?, and outside as a dot.
+fn sketch(plan: Plan) -> Text {
+  var text = ""
+  for index, cell in plan.cells {
+    if index > 0 and index % plan.grid.columns == 0 { text.add("/") }
+    text.add(match cell {
+      :estimated(prediction) => if plan.shortfall(prediction) > 0.0 { "-" } else { "+" }
+      :unsupported(:too_few_neighbors) => "?"
+      :unsupported(:outside_sampled_area) => "."
+    })
+  }
+
+  text
+}
+
+fn triangle() -> Survey {
+  survey_of([(point(0, 0), 20.0), (point(40, 0), 31.0), (point(0, 40), 10.0)])
+}
+
+test "cells outside the samples get no estimate, however many are nearby" {
+  expect sketch(plan_of(triangle(), Search { radius: 100, fewest: 3, most: 9 }))
+    == "-..../--.../--+../-+++./+++++"
+}
+
+test "cells with too few samples nearby get no estimate, even on a sample" {
+  expect sketch(plan_of(triangle(), Search { radius: 30, fewest: 2, most: 9 }))
+    == "?..../-?.../--+../-?+?./?+++?"
+}
+
+test "a repeated sample isn't a second neighbor" {
+  survey = survey_of([(point(0, 0), 5.0), (point(0, 0), 5.0)])
+  expect sketch(plan_of(survey, Search { radius: 30, fewest: 2, most: 9 })) == "?"
+  expect sketch(plan_of(survey, Search { radius: 30, fewest: 1, most: 9 })) == "-"
+}
+
+type Step = Int where 0 <= it <= 8
+
+test "neither the order of the samples nor the origin changes the plan" (
+  places: List<(Step, Step)>,
+  shift: u16,
+) {
+  if places.is_empty() { return }
+  readings = places.map(((x, y)) => (point(x * 5, y * 5), F64((x * 7 + y * y) % 40)))
+  step = Length(Int(shift) * 1000)
+  moved =
+    readings.reversed().map(((at, reading)) => (Point { x: at.x + step, y: at.y - step }, reading))
+  search = Search { radius: 25, fewest: 2, most: 4 }
+  expect plan_of(survey_of(moved), search).cells == plan_of(survey_of(readings), search).cells
+}
