@@ -10,6 +10,7 @@ import ./model { Model, Refusal }
 import ./options { Options }
 import ./plan { Plan }
 import ./samples { BadFile }
+import ./summary
 import ./survey { Disagreement, Survey }
 import ./variogram { Variogram }
 
@@ -63,5 +64,6 @@ fn main() -> u8 {
     return stop(exit_output_lost, "the map wasn't written: {error.unquoted()}")
   }
 
+  io.print_error(summary.describe(planned).join("\n"))
   0
 }

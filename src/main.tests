@@ -22,14 +22,24 @@ const triangle_csv = """
 
   """
 
+const triangle_summary = """
+  Sampled locations: 3
+  Cells: 3 by 3, each 10 wide
+  Estimated: 6
+  Unsupported: 3 outside the sampled area, 0 with too few samples nearby
+  Short of the target of 25: 5, by up to 15
+
+  """
+
 fn with_tool(scene: fn()) {
   scenarios.run(main, autostart: false, files: [("in", triangle), ("map", "the old map")], scene)
 }
 
 test "prints or saves a row for each cell" with scenarios {
   with_tool(() => {
-    expect run_command("in {settings}") == CommandResult { stdout: triangle_csv }
-    expect run_command("in {settings} -o map") == CommandResult {}
+    expect run_command("in {settings}")
+      == CommandResult { stdout: triangle_csv, stderr: triangle_summary }
+    expect run_command("in {settings} -o map") == CommandResult { stderr: triangle_summary }
     expect read_file("map") == triangle_csv
   })
 }
@@ -42,6 +52,25 @@ test "the options choose the nutrient, the rectangle and the neighbors" with sce
       .ends_with("shortfall\n10,0,estimated,20,9,5\n")
     expect run_command("{command} --radius 15").stdout
       .ends_with("shortfall\n10,0,unsupported:too_few_neighbors,,,\n")
+  })
+}
+
+test "an empty map isn't reported as soil that has enough" with scenarios {
+  with_tool(() => {
+    expect run_command("in {settings} --radius 1").stderr.ends_with("""
+      Unsupported: 3 outside the sampled area, 6 with too few samples nearby
+      Warning: no cell has an estimate. Check --cell, --bounds, --radius and --min-neighbors.
+
+      """)
+  })
+}
+
+test "an estimate below zero is given as it is, with a warning" with scenarios {
+  with_tool(() => {
+    write_file("in", "name,x,y,value\nA,0,0,0\nB,20,0,0\nC,30,0,90\n")
+    result = run_command("in --shape gaussian --sill 9 --range 99 --cell 10 --target 5")
+    expect result.stdout.contains("\n10,0,estimated,-")
+    expect result.stderr.contains("Warning: 1 estimate is below zero")
   })
 }
 
