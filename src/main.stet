@@ -7,11 +7,12 @@ import ./csv_output
 import ./grid { Bounds, Grid, TooManyCells }
 import ./kriging { NegativeVariance }
 import ./model { Model, Refusal }
-import ./options { Options }
+import ./options { Format, Options }
 import ./plan { Plan }
 import ./samples { BadFile }
 import ./summary
 import ./survey { Disagreement, Survey }
+import ./text_output
 import ./variogram { Variogram }
 
 const exit_refused: u8 = 1
@@ -30,6 +31,13 @@ fn make_plan(options: Options, text: Str) -> Plan {
 fn read_samples(input: Path, output: Path?) -> Text {
   if output is some(path) and io.is_same_file(input, path) { fail OutputIsInput {} }
   io.read_text(input)
+}
+
+fn write<E>(planned: Plan, format: Format, add: fn([u8]) fails E) {
+  match format {
+    :csv => csv_output.write(planned, add)
+    :text => text_output.write(planned, add)
+  }
 }
 
 fn stop(exit_code: u8, message: Str) -> u8 {
@@ -60,7 +68,7 @@ fn main() -> u8 {
     }
   }
 
-  io.save_or_print(options.out?.path(), add => csv_output.write(planned, add)) catch error {
+  io.save_or_print(options.out?.path(), add => write(planned, options.format, add)) catch error {
     return stop(exit_output_lost, "the map wasn't written: {error.unquoted()}")
   }
 

@@ -44,6 +44,65 @@ test "prints or saves a row for each cell" with scenarios {
   })
 }
 
+test "draws the same plan in a terminal" with scenarios {
+  with_tool(() => {
+    expect run_command("in {settings} --format text").stdout == """
+      North is up. The top left cell is centered on (0, 20).
+
+      Shortfall: where to fertilize
+      2 . .
+      2 2 .
+      5 2 -
+
+        -  none
+        1  0 to 3
+        2  3 to 6
+        3  6 to 9
+        4  9 to 12
+        5  12 to 15
+        ?  unsupported: too few samples nearby
+        .  unsupported: outside the sampled area
+
+      Estimate
+      3 . .
+      3 3 .
+      1 3 5
+
+        1  10 to 14
+        2  14 to 18
+        3  18 to 22
+        4  22 to 26
+        5  26 to 30
+        ?  unsupported: too few samples nearby
+        .  unsupported: outside the sampled area
+
+      Uncertainty: the square root of the variance
+      1 . .
+      5 5 .
+      1 5 1
+
+        1  0 to 0.5657
+        2  0.5657 to 1.131
+        3  1.131 to 1.697
+        4  1.697 to 2.263
+        5  2.263 to 2.828
+        ?  unsupported: too few samples nearby
+        .  unsupported: outside the sampled area
+
+      """
+  })
+}
+
+test "a map with one value, or none, has a legend to match" with scenarios {
+  with_tool(() => {
+    one_cell = run_command("in {settings} --format text --bounds 20,0,20,0").stdout
+    expect one_cell.contains("fertilize\n-\n\n  -  none\n  ?")
+    expect one_cell.contains("Estimate\n1\n\n  1  30\n  ?")
+    expect run_command("in {settings} --format text --radius 1").stdout
+      .contains("Estimate\n? . .\n? ? .\n? ? ?\n\n  ?")
+  })
+}
+
 test "the options choose the nutrient, the rectangle and the neighbors" with scenarios {
   with_tool(() => {
     write_file("in", "name,x,y,N,K\nA,0,0,1,10\nB,20,0,1,30\nC,0,20,1,20\n")

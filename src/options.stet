@@ -6,6 +6,8 @@ import ./neighbors { Count, Search }
 import ./samples { Amount }
 import ./variogram { Azimuth, Nugget, Parameters, Shape, Sill }
 
+pub type Format = csv | text
+
 // Maps a soil nutrient by ordinary kriging. SAMPLES is a CSV file with the columns name, x (east),
 // y (north) and the nutrient. Distances are in the unit of x and y, such as metres.
 pub data Options {
@@ -23,6 +25,7 @@ pub data Options {
   radius: Distance?,          // how far to look for samples, along the azimuth (default: the range)
   min_neighbors: Count = 3,   // the fewest nearby samples that support an estimate
   max_neighbors: Count = 16,  // use at most this many, the nearest first
+  format: Format = :csv,      // a table of every cell, or maps
   out: cli.File?,             // where to save the result (default: standard output)
 }
   where nugget <= sill, "--nugget can't be above --sill, which includes it",
@@ -34,6 +37,7 @@ pub Options is cli.Cli {
   nutrient as "--nutrient COLUMN",
   bounds as "--bounds W,S,E,N",
   shape as "--shape",
+  format as "--format",
   out as "-o --out FILE"
 }
 

@@ -1,0 +1,83 @@
+// Sorts a plan's cells into the few shades that a map can show.
+import ./kriging { Prediction }
+import ./numbers { format_amount }
+import ./plan { Cell, Plan, Reason }
+
+pub table Quantity | title: Str {
+  shortfall        | "Shortfall: where to fertilize"
+  estimate         | "Estimate"
+  deviation        | "Uncertainty: the square root of the variance"
+}
+
+pub const band_count = 5
+
+pub type Band = Int where 0 <= it < band_count
+pub type Shade = band(Band) | enough | unsupported(Reason)
+
+// The bands divide `low` to `high` equally.
+pub type Layer { pub readonly quantity: Quantity, low: F64, high: F64 }
+
+pub fn Layer.new(plan: Plan, quantity: Quantity) -> Layer {
+  var low = if quantity == :shortfall { 0.0 } else { F64.infinity() }, high = -F64.infinity()
+  for cell in plan.cells {
+    :estimated(prediction) = cell else continue
+    value = quantity.of_cell(plan, prediction)
+    (low, high) = (min(low, value), max(high, value))
+  }
+
+  Layer { quantity, low, high }
+}
+
+fn Quantity.of_cell(self, plan: Plan, prediction: Prediction) -> F64 {
+  match self {
+    :shortfall => plan.shortfall(prediction)
+    :estimate => prediction.estimate
+    :deviation => prediction.variance.sqrt()
+  }
+}
+
+pub fn Layer.shade(self, plan: Plan, cell: Cell) -> Shade {
+  // A map never colors a cell that has no estimate, or shows one that's short as having enough.
+  claim match cell {
+    :unsupported(reason) => result == :unsupported(reason)
+    :estimated(prediction) => result is not :unsupported(_)
+      and (result is :enough)
+        == (@quantity == :shortfall and not (prediction.estimate < plan.target))
+  }
+
+  match cell {
+    :unsupported(reason) => :unsupported(reason)
+    :estimated(prediction) => {
+      value = @quantity.of_cell(plan, prediction)
+      if @quantity == :shortfall and value == 0.0 { :enough } else { :band(@band_of(value)) }
+    }
+  }
+}
+
+fn Layer.band_of(self, value: F64) -> Band {
+  if @high == @low { return 0 }
+
+  // The highest value belongs to the last band.
+  ((value - @low) / (@high - @low) * F64(band_count)).floor().to_int_clamped(0, band_count - 1)
+}
+
+// Lists each shade that this layer can have, with its meaning.
+pub fn Layer.legend(self) -> List<(Shade, Text)> {
+  var entries = List<(Shade, Text)>()
+  if @quantity == :shortfall { entries.push((:enough, "none")) }
+  if @low < @high {
+    for band in 0..band_count {
+      entries.push((:band(band), "{@edge(band)} to {@edge(band + 1)}"))
+    }
+  } else if @low == @high and @quantity != :shortfall {
+    entries.push((:band(0), @edge(0)))
+  }
+
+  entries.push((:unsupported(:too_few_neighbors), "unsupported: too few samples nearby"))
+  entries.push((:unsupported(:outside_sampled_area), "unsupported: outside the sampled area"))
+  entries
+}
+
+fn Layer.edge(self, index: Int) -> Text {
+  format_amount(@low + (@high - @low) * F64(index) / F64(band_count), 4)
+}
