@@ -12,6 +12,7 @@ import ./plan { Plan }
 import ./samples { BadFile }
 import ./summary
 import ./survey { Disagreement, Survey }
+import ./svg_output
 import ./text_output
 import ./variogram { Variogram }
 
@@ -37,6 +38,7 @@ fn write<E>(planned: Plan, format: Format, add: fn([u8]) fails E) {
   match format {
     :csv => csv_output.write(planned, add)
     :text => text_output.write(planned, add)
+    :svg => add(svg_output.draw(planned))
   }
 }
 

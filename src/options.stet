@@ -6,7 +6,7 @@ import ./neighbors { Count, Search }
 import ./samples { Amount }
 import ./variogram { Azimuth, Nugget, Parameters, Shape, Sill }
 
-pub type Format = csv | text
+pub type Format = csv | text | svg
 
 // Maps a soil nutrient by ordinary kriging. SAMPLES is a CSV file with the columns name, x (east),
 // y (north) and the nutrient. Distances are in the unit of x and y, such as metres.

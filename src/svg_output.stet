@@ -1,0 +1,138 @@
+// Draws a plan as an SVG picture, with one panel for each quantity.
+import markup
+import printf
+import ./geometry { format_length }
+import ./grid { Grid }
+import ./layers { Layer, Quantity, Shade, band_count }
+import ./plan { Plan }
+
+// These are in pixels.
+const margin = 24
+const map_side = 520
+const heading_height = 44
+const legend_width = 300
+const legend_row_height = 24
+
+// Where the grid goes in a panel: its longer side is `map_side`.
+data Frame { cell_pixels: F64, width: F64, height: F64 }
+
+fn Frame.new(grid: Grid) -> Frame {
+  cell_pixels = F64(map_side) / F64(max(grid.columns, grid.rows))
+  Frame {
+    cell_pixels,
+    width: cell_pixels * F64(grid.columns),
+    height: cell_pixels * F64(grid.rows),
+  }
+}
+
+pub fn draw(plan: Plan) -> Text {
+  frame = Frame(plan.grid)
+  tallest_legend = F64((band_count + 4) * legend_row_height)
+  panel_height = F64(heading_height + margin) + max(frame.height, tallest_legend).ceil()
+  width = frame.width.ceil() + F64(3 * margin + legend_width)
+  height = panel_height * F64(Quantity.all.size) + F64(2 * margin)
+
+  var panels = List<Html>()
+  for index, quantity in Quantity.all {
+    panels.push("""
+      <g transform="translate({margin} {panel_height * F64(index)})">{panel(plan, quantity, frame)}</g>
+      """)
+  }
+
+  cell_size = format_length(plan.grid.cell_size)
+  caption = "North is up. Cells are {cell_size} wide, from {plan.grid.northwest}."
+  picture: Html = """
+    <svg xmlns="http://www.w3.org/2000/svg" width="{width}" height="{height}" viewBox="0 0 {width} {height}" font-family="sans-serif" font-size="13">
+    <rect width="{width}" height="{height}" fill="white"/>
+    {panels}
+    <text x="{margin}" y="{height - F64(margin)}">{caption}</text>
+    </svg>
+
+    """
+  picture.xml()
+}
+
+fn panel(plan: Plan, quantity: Quantity, frame: Frame) -> Html {
+  layer = Layer(plan, quantity)
+  """
+    <text y="{heading_height - 12}" font-size="16" font-weight="bold">{quantity.title}</text>
+    <g transform="translate(0 {heading_height})">
+    <g transform="scale({frame.cell_pixels})" shape-rendering="crispEdges">{cells(plan, layer)}</g>
+    <rect width="{frame.width}" height="{frame.height}" fill="none" stroke="#888"/>
+    {sample_dots(plan, frame)}
+    <g transform="translate({frame.width + F64(margin)} 0)">{legend(layer)}</g>
+    </g>
+    """
+}
+
+// Each shade is one path, with a rectangle for each run of cells in a row, to keep the file small.
+fn cells(plan: Plan, layer: Layer) -> List<Html> {
+  columns = plan.grid.columns
+  var outlines = Map<Shade, Text>()
+  for row in 0..plan.grid.rows {
+    shades = plan.cells[row * columns..(row + 1) * columns].map(cell => layer.shade(plan, cell))
+    var start = 0
+    for end in 1..=columns {
+      if end < columns and shades[end] == shades[start] { continue }
+      outlines.get_or_insert(shades[start], "").add("M{start} {row}H{end}v1H{start}z")
+      start = end
+    }
+  }
+
+  var paths = List<Html>()
+  for shade, outline in outlines {
+    paths.push("<path fill=\"{color(layer.quantity, shade)}\" d=\"{outline}\"/>\n")
+  }
+
+  paths
+}
+
+fn sample_dots(plan: Plan, frame: Frame) -> List<Html> {
+  grid = plan.grid
+  var dots = List<Html>()
+  for sample in plan.samples {
+    x = (F64(sample.at.x - grid.northwest.x) / F64(grid.cell_size) + 0.5) * frame.cell_pixels
+    y = (F64(grid.northwest.y - sample.at.y) / F64(grid.cell_size) + 0.5) * frame.cell_pixels
+    if not (0.0 <= x <= frame.width and 0.0 <= y <= frame.height) { continue }
+    tooltip = "{printf.replace_control_chars(sample.name)}: {sample.reading}"
+    dots.push("""
+      <circle cx="{x.to_fixed(1)}" cy="{y.to_fixed(1)}" r="3" fill="black" stroke="white"><title>{tooltip}</title></circle>
+
+      """)
+  }
+
+  dots
+}
+
+fn legend(layer: Layer) -> List<Html> {
+  var rows = List<Html>(), top = 0
+  for (shade, meaning) in layer.legend() {
+    rows.push("""
+      <rect y="{top}" width="18" height="18" fill="{color(layer.quantity, shade)}" stroke="#888"/>
+      <text x="26" y="{top + 14}">{meaning}</text>
+
+      """)
+    top += legend_row_height
+  }
+
+  rows.push(
+    "<circle cx=\"9\" cy=\"{top + 9}\" r=\"3\"/><text x=\"26\" y=\"{top + 14}\">sample</text>"
+  )
+  rows
+}
+
+// Bands darken as they rise, so they can be told apart without seeing their hue.
+fn color(quantity: Quantity, shade: Shade) -> Text {
+  bands = match quantity {
+    :shortfall => ["#fee391", "#fec44f", "#fe9929", "#d95f0e", "#993404"]
+    :estimate => ["#e5f5c9", "#b2df9b", "#6fbf73", "#31934f", "#00602f"]
+    :deviation => ["#e4e1f3", "#bfbadf", "#9891c6", "#7263ac", "#4a2486"]
+  }
+
+  match shade {
+    :band(band) => bands[band]
+    :enough => "#cfe8ef"
+    :unsupported(:too_few_neighbors) => "#b5b5b5"
+    :unsupported(:outside_sampled_area) => "#ffffff"
+  }
+}

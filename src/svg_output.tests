@@ -1,0 +1,37 @@
+import ./fixtures { isotropic, point }
+import ./grid { Bounds }
+import ./model { Model }
+import ./neighbors { Search }
+import ./samples { parse }
+import ./survey { Survey }
+import ./variogram { Parameters, Variogram }
+
+fn picture(first_name: Str, east: Int) -> Text {
+  survey = Survey(parse("name,x,y,value\n{first_name},0,0,10\nB,30,0,30\nC,0,10,20\n", "value"))
+  model = Model(survey, Variogram(Parameters { ..isotropic(:spherical), nugget: 10.0 }))
+  grid = Grid.covering(Bounds.around([point(0, 0), point(east, 10)]), 10)
+  draw(Plan(model, Search { radius: 99, fewest: 1, most: 9 }, grid, 25.0))
+}
+
+test "each cell is drawn in its place, in its shade" {
+  // From the north, the shortfalls are 5 and three cells outside, and then 15, 5, 5 and 0.
+  for (fill, outline) in [
+    ("#fec44f", "M0 0H1v1H0zM1 1H3v1H1z"),
+    ("#ffffff", "M1 0H4v1H1z"),
+    ("#993404", "M0 1H1v1H0z"),
+    ("#cfe8ef", "M3 1H4v1H3z"),
+  ] {
+    expect picture("A", 30).contains("<path fill=\"{fill}\" d=\"{outline}\"")
+  }
+}
+
+test "a sample's dot is on its cell, unless it's off the map" {
+  expect picture("A", 30)
+    .contains(`cx="455.0" cy="195.0" r="3" fill="black" stroke="white"><title>B: 30`)
+  expect not picture("A", 10).contains("B: 30")
+}
+
+test "a sample's name can't add markup" {
+  svg = picture("<script>&\u{1}", 30)
+  expect svg.contains("&lt;script&gt;&amp;") and not svg.contains("\u{1}")
+}
