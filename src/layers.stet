@@ -62,9 +62,12 @@ fn Layer.band_of(self, value: F64) -> Band {
 }
 
 // Lists each shade that this layer can have, with its meaning.
-pub fn Layer.legend(self) -> List<(Shade, Text)> {
+pub fn Layer.legend(self, plan: Plan) -> List<(Shade, Text)> {
   var entries = List<(Shade, Text)>()
-  if @quantity == :shortfall { entries.push((:enough, "none")) }
+  if @quantity == :shortfall {
+    entries.push((:enough, "none: at least {format_amount(plan.target)}"))
+  }
+
   if @low < @high {
     for band in 0..band_count {
       entries.push((:band(band), "{@edge(band)} to {@edge(band + 1)}"))

@@ -54,7 +54,7 @@ test "draws the same plan in a terminal" with scenarios {
       2 2 .
       5 2 -
 
-        -  none
+        -  none: at least 25
         1  0 to 3
         2  3 to 6
         3  6 to 9
@@ -96,7 +96,7 @@ test "draws the same plan in a terminal" with scenarios {
 test "a map with one value, or none, has a legend to match" with scenarios {
   with_tool(() => {
     one_cell = run_command("in {settings} --format text --bounds 20,0,20,0").stdout
-    expect one_cell.contains("fertilize\n-\n\n  -  none\n  ?")
+    expect one_cell.contains("fertilize\n-\n\n  -  none: at least 25\n  ?")
     expect one_cell.contains("Estimate\n1\n\n  1  30\n  ?")
     expect run_command("in {settings} --format text --radius 1").stdout
       .contains("Estimate\n? . .\n? ? .\n? ? ?\n\n  ?")

@@ -60,7 +60,7 @@ fn panel(plan: Plan, quantity: Quantity, frame: Frame) -> Html {
     <g transform="scale({frame.cell_pixels})" shape-rendering="crispEdges">{cells(plan, layer)}</g>
     <rect width="{frame.width}" height="{frame.height}" fill="none" stroke="#888"/>
     {sample_dots(plan, frame)}
-    <g transform="translate({frame.width + F64(margin)} 0)">{legend(layer)}</g>
+    <g transform="translate({frame.width + F64(margin)} 0)">{legend(plan, layer)}</g>
     </g>
     """
 }
@@ -104,9 +104,9 @@ fn sample_dots(plan: Plan, frame: Frame) -> List<Html> {
   dots
 }
 
-fn legend(layer: Layer) -> List<Html> {
+fn legend(plan: Plan, layer: Layer) -> List<Html> {
   var rows = List<Html>(), top = 0
-  for (shade, meaning) in layer.legend() {
+  for (shade, meaning) in layer.legend(plan) {
     rows.push("""
       <rect y="{top}" width="18" height="18" fill="{color(layer.quantity, shade)}" stroke="#888"/>
       <text x="26" y="{top + 14}">{meaning}</text>

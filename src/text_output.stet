@@ -14,7 +14,7 @@ pub fn write<E>(plan: Plan, add: fn([u8]) fails E) {
     }
 
     add("\n")
-    for (shade, meaning) in layer.legend() { add("  {symbol(shade)}  {meaning}\n") }
+    for (shade, meaning) in layer.legend(plan) { add("  {symbol(shade)}  {meaning}\n") }
   }
 }
 
