@@ -1,8 +1,9 @@
 import ./fixtures { isotropic, point, survey_of }
-import ./geometry { Length }
+import ./geometry { Distance, Length }
 import ./grid { Bounds }
+import ./model { Refusal }
 import ./survey { Survey }
-import ./variogram { Variogram }
+import ./variogram { Parameters, Variogram }
 
 fn plan_of(survey: Survey, search: Search) -> Plan {
   grid = Grid.covering(Bounds.around(survey.samples.map(sample => sample.at)), 10)
@@ -57,4 +58,23 @@ test "neither the order of the samples nor the origin changes the plan" (
     readings.reversed().map(((at, reading)) => (Point { x: at.x + step, y: at.y - step }, reading))
   search = Search { radius: 25, fewest: 2, most: 4 }
   expect plan_of(survey_of(moved), search).cells == plan_of(survey_of(readings), search).cells
+}
+
+test "a shape that's valid in a plane gives a plan or a refusal, with any numbers" (
+  places: List<(Step, Step, Amount)>,
+  spacing: u32,
+  parameters: Parameters,
+  radius: Distance,
+) {
+  if places.is_empty() or not parameters.shape.is_valid_in_a_plane() { return }
+  step = Length.units(Int(spacing) + 1)
+  readings =
+    Map.of(places, ((x, y, reading)) => (Point { x: step * 2 * x, y: step * 2 * y }, reading))
+  survey = survey_of(readings.map((at, reading) => (at, F64(reading))))
+  model = Model(survey, Variogram(parameters)) catch Refusal { .. } { return }
+  grid = Grid.covering(Bounds.around(readings.keys()), step)
+  for cell in Plan(model, Search { radius, fewest: 1, most: 16 }, grid, 1.0).cells {
+    // Using the nearest sample alone would do no worse than twice the sill.
+    if cell is :estimated(prediction) { expect prediction.variance <= 2.000001 * parameters.sill }
+  }
 }
