@@ -16,6 +16,13 @@ pub fn Survey.new(samples: [Sample]) -> Survey {
     any b in samples { a.at == b.at and a.reading != b.reading }
   }
 
+  // The failure has every sample that's disputed, and no other.
+  claim if fails Disagreement(rejected) {
+    every a in samples {
+      rejected.samples.has(a) == any b in samples { a.at == b.at and a.reading != b.reading }
+    }
+  }
+
   // No reading is made up, as an average would be, and none is lost.
   claim if succeeds {
     every kept in result.samples { samples.has(kept) }
@@ -27,7 +34,8 @@ pub fn Survey.new(samples: [Sample]) -> Survey {
     }
   }
 
-  disputed = find_disputed(samples)
+  // Comparing every pair costs far less than the check of the model that follows it.
+  disputed = samples.filter(a => samples.any(b => a.at == b.at and a.reading != b.reading))
   if not disputed.is_empty() { fail Disagreement { samples: disputed } }
 
   var distinct = List<Sample>()
@@ -36,15 +44,6 @@ pub fn Survey.new(samples: [Sample]) -> Survey {
   }
 
   Survey { samples: distinct }
-}
-
-// Comparing every pair costs far less than the check of the model that follows it.
-fn find_disputed(samples: [Sample]) -> List<Sample> {
-  claim every a in samples {
-    result.has(a) == any b in samples { a.at == b.at and a.reading != b.reading }
-  }
-
-  samples.filter(a => samples.any(b => a.at == b.at and a.reading != b.reading))
 }
 
 pub fn Disagreement.message(self) -> Text {
