@@ -12,3 +12,18 @@
 4. An estimate is the weighted average of the nearby samples whose weights sum to one and make the expected squared error least. Its variance is that error, and is never negative.
 5. I'm told to fertilize just where the estimate is below my target, and by the difference.
 6. A run that's refused or cut short leaves my earlier map as it was, and no run overwrites my samples.
+
+## Other rules that a user would notice
+- Sample positions are rounded to six decimal places, and two that then match are one location. Distances in options may have at most six places.
+- Readings at one location agree only if they're the same number. They then count as one sample.
+- Coordinates are within a billion of zero, and readings from 0 to 1e15. A blank, negative or non-numeric reading, such as `-9999` or `<0.5`, stops the run with its line number.
+- Every sample needs a name. Names may repeat, since messages also give the line.
+- Column names ignore ASCII case and surrounding spaces. Other columns, and empty rows, are skipped.
+- A model is also refused if its matrix is nearly singular, with an eigenvalue of at most a billionth of the sill. The matrix is that of all the samples, whatever `--bounds` says.
+- A negative variance at any cell refuses the whole model, and not only that cell.
+- A cell centered exactly on a sample gets that reading and a variance of zero, even with a nugget, provided that it has enough neighbors.
+- A sample on the search ellipse's edge is nearby. Of two that are equally near, the western one comes first, and then the southern.
+- Cells are centered on multiples of `--cell`, and listed from west to east, with the northern row first.
+- A grid of more than 25 million cells is refused. The spec gives no limit, but the plan is held in memory, and a slip in `--cell` would otherwise use it all.
+- A map on which every cell is unsupported is still written, with a warning and exit code 0.
+- The CSV's amounts have six significant digits. A map's five bands divide its own range of values equally, so compare two maps by their legends.
