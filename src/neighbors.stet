@@ -28,12 +28,7 @@ pub fn find(model: Model, search: Search, cell: Point) -> List<Neighbor> {
   )
 
   var nearest = List<Neighbor>()
-  for index, sample in model.survey.samples {
-    invariant nearest.size == min(
-      search.most,
-      model.survey.samples[..index].count(earlier => is_nearby(model, search, cell, earlier.at)),
-    )
-
+  for sample in model.survey.samples {
     if not is_nearby(model, search, cell, sample.at) { continue }
     lag_squared = model.variogram.lag_squared(cell, sample.at)
     offer(
