@@ -48,5 +48,5 @@ On four cores, 2,000 samples and a million cells take about 5 seconds. Checking 
 **Only tested**
 - The weights sum to one and minimize the expected squared error, and the variance is that error.
 - The built program's CSV matches an independent textbook version (test/reference.py), on random surveys with every shape and with anisotropy.
-- The grid's layout, and all three output formats.
+- The grid's layout, passing each cell's center to the proved decision, and all three output formats.
 - A kill, a power cut or a failing disk leaves the old saved result or the new one, and `--out` can't overwrite the samples.
