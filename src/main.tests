@@ -200,3 +200,76 @@ test "whatever fails, the saved map is the old one or the new one" with scenario
 test "two runs that save the same map don't mix their results" with scenarios {
   with_tool(() => check_concurrent("in {settings} -o map", "in {settings} --target 40 -o map"))
 }
+
+// Returns the CSV's rows, without its heading.
+fn cells_for(rows: Str, options: Str) -> Text {
+  write_file("in", "name,x,y,value\n{rows}")
+  run_command("in --shape spherical --sill 500 --nugget 100 --target 150 {options}").stdout
+    .trim_prefix("x,y,status,estimate,variance,shortfall\n")
+}
+
+test "of equally near samples, a cell uses the western and then the southern" with scenarios {
+  square = "SW,0,0,120\nSE,20,0,170\nNW,0,20,140\nNE,20,20,200\n"
+  three = "--range 60 --cell 10 --bounds 10,10,10,10 --max-neighbors 3"
+  one = "--cell 10 --min-neighbors 1 --max-neighbors 1"
+  with_tool(() => {
+    expect cells_for(square, "{three} --azimuth 90") == "10,10,estimated,145.333,265.823,4.66665\n"
+    expect cells_for(square, "{three} --minor-range 30 --azimuth 270")
+      == "10,10,estimated,143.796,356.444,6.20378\n"
+
+    diagonal = "A,-20,10,100\nB,-10,20,200\nC,10,-20,160\nD,20,-10,180\n"
+    expect cells_for(diagonal, "{one} --bounds 0,0,0,0 --range 100 --minor-range 50 --azimuth 45")
+      == "0,0,estimated,100,684.311,50\n"
+
+    circle = """
+      E,512325,4251000,190
+      NE,512315,4251020,175
+      N,512300,4251025,160
+      NW,512280,4251015,140
+      SW,512280,4250985,110
+      S,512307,4250976,180
+      """
+    expect cells_for(circle, "{one} --bounds 512300,4251000,512300,4251000 --range 60 --azimuth 30")
+      == "512300,4251000,estimated,110,671.065,40\n"
+  })
+}
+
+test "ties on a regular grid follow the rule with the default azimuth and neighbors"
+    with scenarios {
+  readings = [
+    [166, 172, 158, 141, 133],
+    [170, 161, 149, 128, 137],
+    [163, 152, 138, 131, 146],
+    [155, 147, 144, 153, 168],
+    [149, 156, 162, 171, 183],
+  ]
+  var rows = ""
+  for y, row in readings {
+    for x, reading in row { rows.add("R{y + 1}-{x + 1},{x * 25},{y * 25},{reading}\n") }
+  }
+
+  with_tool(() => {
+    expect cells_for(rows, "--range 110 --cell 5 --bounds 25,10,75,10") == """
+      25,10,estimated,165.232,193.332,0
+      30,10,estimated,163.393,195.977,0
+      35,10,estimated,161.053,199.899,0
+      40,10,estimated,158.501,199.927,0
+      45,10,estimated,155.77,196.056,0
+      50,10,estimated,152.669,193.425,0
+      55,10,estimated,149.529,196.03,0.470624
+      60,10,estimated,146.268,199.927,3.73193
+      65,10,estimated,143.229,199.899,6.77132
+      70,10,estimated,140.548,195.975,9.45221
+      75,10,estimated,138.295,193.332,11.705
+
+      """
+  })
+}
+
+test "a sample that's nearer by a millionth isn't in a tie" with scenarios {
+  rows = "SW,0,0,120\nSE,20,0,170\nNW,0,20,140\nNE,19.999999,20,200\n"
+  one = "--range 60 --cell 10 --bounds 10,10,10,10 --min-neighbors 1 --max-neighbors 1"
+  with_tool(() => {
+    expect cells_for(rows, "{one} --azimuth 90") == "10,10,estimated,200,477.605,0\n"
+  })
+}
