@@ -2,6 +2,7 @@
 import ./geometry { Distance, Point }
 import ./model { Model }
 import ./samples { Amount }
+import ./variogram { Variogram }
 
 pub type Count = Int where it >= 1, "has to be at least 1"
 
@@ -35,26 +36,36 @@ pub fn find(model: Model, search: Search, cell: Point) -> List<Neighbor> {
       edit nearest,
       Neighbor { at: sample.at, reading: sample.reading, lag_squared },
       search.most,
+      (a, b) => comes_before(model.variogram, cell, a, b),
     )
   }
 
   nearest
 }
 
-fn offer(edit nearest: List<Neighbor>, candidate: Neighbor, most: Count) {
+fn offer(
+  edit nearest: List<Neighbor>,
+  candidate: Neighbor,
+  most: Count,
+  is_before: fn(Neighbor, Neighbor) -> Bool,
+) {
   require nearest.size <= most
   claim nearest.size == min(most, old nearest.size + 1)
 
   if nearest.size == most {
-    if not candidate.comes_before(nearest[most - 1]) { return }
+    if not is_before(candidate, nearest[most - 1]) { return }
     _ = nearest.pop()
   }
 
-  nearest.insert(nearest.partition_point(other => other.comes_before(candidate)), candidate)
+  nearest.insert(nearest.partition_point(other => is_before(other, candidate)), candidate)
 }
 
-// Position breaks a tie, so that the order of the file's rows can't change the map.
-fn Neighbor.comes_before(self, other: Neighbor) -> Bool {
-  if @lag_squared != other.lag_squared { return @lag_squared < other.lag_squared }
-  (@at.x, @at.y) < (other.at.x, other.at.y)
+// The nearer comes first, then the western and then the southern, so that the order of the file's
+// rows can't change the map.
+inline fn comes_before(variogram: Variogram, cell: Point, a: Neighbor, b: Neighbor) -> Bool {
+  // The exact comparison would agree with these two, but is much slower.
+  if variogram.is_surely_less(b.lag_squared, a.lag_squared) { return false }
+  if variogram.is_surely_less(a.lag_squared, b.lag_squared) { return true }
+
+  (variogram.ellipse.compare(cell, a.at, b.at), a.at.x, a.at.y) < (0, b.at.x, b.at.y)
 }

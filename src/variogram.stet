@@ -1,4 +1,5 @@
 // Says how alike the readings at two points tend to be.
+import ./ellipse { Ellipse }
 import ./geometry { Distance, Point }
 
 pub type Shape = spherical | exponential | gaussian | linear
@@ -40,7 +41,13 @@ pub data Parameters {
   azimuth: Azimuth,
 } where nugget <= sill and minor_range <= range
 
-pub type Variogram { pub readonly parameters: Parameters, along: Axis, across: Axis }
+pub type Variogram {
+  pub readonly parameters: Parameters,
+  pub readonly ellipse: Ellipse,
+  along: Axis,
+  across: Axis,
+  lag_margin: F64,
+}
 
 // A direction, scaled so that its range measures 1.
 data Axis { east: F64, north: F64 }
@@ -57,8 +64,11 @@ fn Axis.measure(self, from: Point, to: Point) -> F64 {
 pub fn Variogram.new(parameters: Parameters) -> Variogram {
   Variogram {
     parameters,
+    ellipse: Ellipse(parameters.range, parameters.minor_range, parameters.azimuth),
     along: Axis(parameters.azimuth, parameters.range),
     across: Axis(parameters.azimuth + 90.0, parameters.minor_range),
+    // Rounding moves a squared lag by less than 2e-14 of itself, times the ratio of the ranges.
+    lag_margin: 1.0 - 1e-13 * F64(parameters.range) / F64(parameters.minor_range),
   }
 }
 
@@ -68,6 +78,9 @@ pub fn Variogram.lag_squared(self, a: Point, b: Point) -> F64 {
   across = @across.measure(a, b)
   along * along + across * across
 }
+
+// Whether one result of `lag_squared` is below another by more than rounding could explain.
+pub fn Variogram.is_surely_less(self, a: F64, b: F64) -> Bool { a < b * @lag_margin }
 
 // Returns the covariance as a share of the sill, which is 1 - variogram / sill. Working in shares
 // makes every tolerance independent of the readings' unit.
