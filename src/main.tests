@@ -273,3 +273,10 @@ test "a sample that's nearer by a millionth isn't in a tie" with scenarios {
     expect cells_for(rows, "{one} --azimuth 90") == "10,10,estimated,200,477.605,0\n"
   })
 }
+
+test "with one range, the azimuth doesn't decide whether a sample is nearby" with scenarios {
+  // A is as far beyond the circle as the allowance for rounding reaches.
+  rows = "A,10,0.00001,10\nB,-5,2,20\nC,0,-5,30\n"
+  options = "--range 10 --cell 10 --bounds 0,0,0,0"
+  with_tool(() => expect cells_for(rows, "{options} --azimuth 30") == cells_for(rows, options))
+}
