@@ -41,3 +41,16 @@ test "a correlation is from 0 to 1, and the same both ways" (
   expect 0.0 <= model.correlation(a, b) <= 1.0
   expect model.correlation(a, b) == model.correlation(b, a)
 }
+
+// The search and the weights both go by these, so even their last bits can change a cell.
+test "with equal ranges, the azimuth changes no lag or correlation at all" (
+  parameters: Parameters,
+  a: Point,
+  b: Point,
+) {
+  circular = Parameters { ..parameters, minor_range: parameters.range }
+  turned = Variogram(circular)
+  north = Variogram(Parameters { ..circular, azimuth: 0.0 })
+  expect turned.lag_squared(a, b) == north.lag_squared(a, b)
+  expect turned.correlation(a, b) == north.correlation(a, b)
+}
