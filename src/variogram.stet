@@ -62,13 +62,17 @@ fn Axis.measure(self, from: Point, to: Point) -> F64 {
 }
 
 pub fn Variogram.new(parameters: Parameters) -> Variogram {
+  Parameters { range, minor_range, .. } = parameters
+
+  // A circle has no direction, and turning its axes would only change how they round.
+  azimuth = if minor_range == range { 0.0 } else { parameters.azimuth }
   Variogram {
     parameters,
-    ellipse: Ellipse(parameters.range, parameters.minor_range, parameters.azimuth),
-    along: Axis(parameters.azimuth, parameters.range),
-    across: Axis(parameters.azimuth + 90.0, parameters.minor_range),
+    ellipse: Ellipse(range, minor_range, azimuth),
+    along: Axis(azimuth, range),
+    across: Axis(azimuth + 90.0, minor_range),
     // Rounding moves a squared lag by less than 2e-14 of itself, times the ratio of the ranges.
-    lag_margin: 1.0 - 1e-13 * F64(parameters.range) / F64(parameters.minor_range),
+    lag_margin: 1.0 - 1e-13 * F64(range) / F64(minor_range),
   }
 }
 
