@@ -1,9 +1,7 @@
 # Notes
 
 ## Open questions about the spec
-- **Do samples that disagree stop the run, or are they just left out?** They stop it. Leaving them out would quietly change the sampled area and the map, and only the manager knows which reading is right.
-- **What is "the sampled area"?** The convex hull of the samples, with its edge. A bay in an L-shaped vineyard is inside it, so there only the rule about nearby samples withholds an estimate.
-- **What if kriging estimates less than nothing?** Weights can be negative, so it can. The estimate and its shortfall are reported as they are, with a warning, since raising it to zero would hide a poor model.
+None.
 
 ## Rules that must always hold
 1. If my samples disagree at one spot, I'm told the name of each. They're never averaged, and none is picked for me.
@@ -12,8 +10,14 @@
 4. An estimate is the weighted average of the nearby samples whose weights sum to one and make the expected squared error least. Its variance is that error, and is never negative.
 5. I'm told to fertilize just where the estimate is below my target, and by the difference.
 6. A run that's refused or cut short leaves my earlier map as it was, and no run overwrites my samples.
+7. Of equally near samples, the western comes first and then the southern, within the limit that README.md gives. A sample that's really nearer, even by a millionth of the unit, comes before them.
+8. When the two ranges are equal, the azimuth never changes which samples a cell uses.
+9. The order of my file's rows never changes a cell.
 
 ## Other rules that a user would notice
+- Samples that disagree stop the run, and aren't just left out.
+- The sampled area is the convex hull of the samples, with its edge. A bay in an L-shaped vineyard is inside it, so there only the rule about nearby samples withholds an estimate.
+- Weights can be negative, so an estimate can be below zero. It and its shortfall are reported as they are, with a warning.
 - Sample positions are rounded to six decimal places, and two that then match are one location. Distances in options may have at most six places.
 - Readings at one location agree only if they're the same number. They then count as one sample.
 - Coordinates are within a billion of zero, and readings from 0 to 1e15. A blank, negative or non-numeric reading, such as `-9999` or `<0.5`, stops the run with its line number.
@@ -22,7 +26,7 @@
 - A model is also refused if its matrix is nearly singular, with an eigenvalue of at most a billionth of the sill. The matrix is that of all the samples, whatever `--bounds` says.
 - A negative variance at any cell refuses the whole model, and not only that cell.
 - A cell centered exactly on a sample gets that reading and a variance of zero, even with a nugget, provided that it has enough neighbors.
-- A sample on the search ellipse's edge is nearby. Of two that are equally near, the western one comes first, and then the southern.
+- A sample on the search ellipse's edge is nearby.
 - Cells are centered on multiples of `--cell`, and listed from west to east, with the northern row first.
 - A grid of more than 25 million cells is refused. The spec gives no limit, but the plan is held in memory, and a slip in `--cell` would otherwise use it all.
 - A map on which every cell is unsupported is still written, with a warning and exit code 0.

@@ -16,9 +16,11 @@ Build it with `stet build`, which writes tmp/main. Then try the made-up survey i
 
 **Samples** are a UTF-8 CSV file with the columns `name`, `x`, `y` and the one that `--nutrient` names (`value` by default). x runs east and y north, in one unit such as metres, so convert latitude and longitude first.
 
-**The variogram** has a `--shape` of `spherical`, `exponential`, `gaussian` or `linear`. `--sill` is its top, and includes the `--nugget`. It gets there at `--range`, or 95% of the way for the exponential and gaussian shapes. For anisotropy, `--range` applies along `--azimuth`, in degrees clockwise from north, and `--minor-range` across it. The linear shape is only sure to be valid for samples along one line, and the gaussian usually needs a nugget.
+**The variogram** has a `--shape` of `spherical`, `exponential`, `gaussian` or `linear`. `--sill` is its top, and includes the `--nugget`. It gets there at `--range`, or 95% of the way for the exponential and gaussian shapes. For anisotropy, `--range` applies along `--azimuth`, in degrees clockwise from north, and `--minor-range` across it. If the two are equal, the azimuth has no effect. The linear shape is only sure to be valid for samples along one line, and the gaussian usually needs a nugget.
 
 **A cell** is estimated at its center, from the nearest `--max-neighbors` (16) samples in an ellipse that has the variogram's proportions and reaches `--radius` (the range). It's unsupported if it's outside the samples' convex hull, or the ellipse has fewer than `--min-neighbors` (3).
+
+**Nearness** is measured in the variogram's proportions too. Of equally near samples, the western comes first, and then the southern. That holds for every tie if the two ranges are equal, or the azimuth is a multiple of 45 degrees. At other azimuths it holds for two samples exactly opposite each other about the cell, and any other tie may go either way, though never by the order of the file's rows.
 
 **The result** is CSV with the columns `x,y,status,estimate,variance,shortfall`. The status is `estimated`, `unsupported:outside_sampled_area` or `unsupported:too_few_neighbors`, and an unsupported cell's last three fields are empty. The `text` and `svg` formats draw maps of the shortfall, the estimate and its uncertainty. A summary goes to standard error.
 
@@ -48,5 +50,7 @@ On four cores, 2,000 samples and a million cells take about 5 seconds. Checking 
 **Only tested**
 - The weights sum to one and minimize the expected squared error, and the variance is that error.
 - The built program's CSV matches an independent textbook version (test/reference.py), on random surveys with every shape and with anisotropy.
+- A cell's samples are chosen nearest first, with ties broken as above, whatever the order of the rows. The tests draw lattices of every size, and near ties at any azimuth (test/near_ties.py).
+- With equal ranges, the azimuth changes nothing.
 - The grid's layout, passing each cell's center to the proved decision, and all three output formats.
 - A kill, a power cut or a failing disk leaves the old saved result or the new one, and `--out` can't overwrite the samples.
