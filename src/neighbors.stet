@@ -1,7 +1,7 @@
 // Chooses the samples that a cell is estimated from.
 import ./geometry { Distance, Point }
 import ./model { Model }
-import ./samples { Amount }
+import ./samples { Amount, Sample }
 import ./variogram { Variogram }
 
 pub type Count = Int where it >= 1, "has to be at least 1"
@@ -28,8 +28,22 @@ pub fn find(model: Model, search: Search, cell: Point) -> List<Neighbor> {
     model.survey.samples.count(sample => is_nearby(model, search, cell, sample.at)),
   )
 
+  // Each neighbor is a nearby sample, with its own reading, and none is used twice.
+  claim every neighbor in result {
+    is_nearby(model, search, cell, neighbor.at) and is_among(model.survey.samples, neighbor)
+  }
+
+  claim are_distinct(result)
+
   var nearest = List<Neighbor>()
-  for sample in model.survey.samples {
+  for index, sample in model.survey.samples {
+    invariant every neighbor in nearest {
+      is_nearby(model, search, cell, neighbor.at)
+        and is_among(model.survey.samples[..index], neighbor)
+    }
+
+    invariant are_distinct(nearest)
+
     if not is_nearby(model, search, cell, sample.at) { continue }
     lag_squared = model.variogram.lag_squared(cell, sample.at)
     offer(
@@ -41,6 +55,18 @@ pub fn find(model: Model, search: Search, cell: Point) -> List<Neighbor> {
   }
 
   nearest
+}
+
+spec fn is_among(samples: [Sample], neighbor: Neighbor) -> Bool {
+  any sample in samples {
+    sample.at == neighbor.at and identical(sample.reading, neighbor.reading)
+  }
+}
+
+spec fn are_distinct(neighbors: [Neighbor]) -> Bool {
+  every i in 0..neighbors.size {
+    every j in 0..i { neighbors[j].at != neighbors[i].at }
+  }
 }
 
 fn offer(
