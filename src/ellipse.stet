@@ -13,6 +13,8 @@ pub type Ellipse { xx: Integer, xy: Integer, yy: Integer }
 type Degrees = Decimal(16)
 
 pub fn Ellipse.new(range: Distance, minor_range: Distance, azimuth: F64) -> Ellipse {
+  claim if range == minor_range { result.is_circle() }
+
   degrees = Degrees.from_float(azimuth, :half_even) else panic("an azimuth is at most a full turn")
   (cosine, sine) = cosine_and_sine(degrees * 2)
   major = Integer.from_int(range.units).pow(2)
@@ -26,10 +28,34 @@ pub fn Ellipse.new(range: Distance, minor_range: Distance, azimuth: F64) -> Elli
   }
 }
 
+// Grows in proportion to the squared lag from the center to the point.
+pub spec fn Ellipse.remoteness(self, center: Point, point: Point) -> Int {
+  opaque
+  x = point.x.units - center.x.units
+  y = point.y.units - center.y.units
+  @xx.value() * (x * x) + @xy.value() * (x * y) + @yy.value() * (y * y)
+}
+
+// Whether remoteness goes by the ordinary distance alone.
+pub spec fn Ellipse.is_circle(self) -> Bool {
+  @xx.value() > 0 and @xy.value() == 0 and @yy.value() == @xx.value()
+}
+
 // Returns -1 if `a` is nearer to the center than `b`, 1 if it's farther, and 0 for a tie.
 pub fn Ellipse.compare(self, center: Point, a: Point, b: Point) -> Int {
+  spec excess = @remoteness(center, a) - @remoteness(center, b)
+  claim result == if excess < 0 { -1 } else if excess > 0 { 1 } else { 0 }
+
   (ax, ay) = offset(center, a)
   (bx, by) = offset(center, b)
+  prove excess
+      == @xx.value() * (ax * ax - bx * bx)
+        + @xy.value() * (ax * ay - bx * by)
+        + @yy.value() * (ay * ay - by * by) by {
+    unfold @remoteness(center, a)
+    unfold @remoteness(center, b)
+  }
+
   @xx.mul(Integer.from_i128(ax * ax - bx * bx))
     .add(@xy.mul(Integer.from_i128(ax * ay - bx * by)))
     .add(@yy.mul(Integer.from_i128(ay * ay - by * by)))

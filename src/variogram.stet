@@ -48,6 +48,8 @@ pub type Variogram {
   across: Axis,
   lag_margin: F64,
 }
+  // With one range, nearness is the ordinary distance, whatever the azimuth.
+  claim if @parameters.minor_range == @parameters.range { @ellipse.is_circle() }
 
 // A direction, scaled so that its range measures 1.
 data Axis { east: F64, north: F64 }
