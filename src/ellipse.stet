@@ -1,13 +1,13 @@
-// Says which of two points is nearer, in the variogram's proportions. It uses whole numbers, so
-// that rounding neither breaks a tie nor hides a difference.
+// Says how near points are, in the variogram's proportions. It uses whole numbers, so that rounding
+// neither breaks a tie nor hides a difference.
 import big { Integer }
 import ./geometry { Distance, Point }
 
 // The squared lag of an offset (x, y) is in proportion to xx * x² + xy * x * y + yy * y². The
 // weights are exact if the ranges are equal, or the azimuth is a multiple of 45 degrees. Otherwise
 // they have about 60 digits, which is enough to see a millionth of a unit with any distances and
-// ranges.
-pub type Ellipse { xx: Integer, xy: Integer, yy: Integer }
+// ranges. By the same measure, an offset d along the azimuth comes to along * d².
+pub type Ellipse { xx: Integer, xy: Integer, yy: Integer, along: Integer }
 
 // An angle as the user wrote it. A float is only close to one such as 33.3.
 type Degrees = Decimal(16)
@@ -25,6 +25,7 @@ pub fn Ellipse.new(range: Distance, minor_range: Distance, azimuth: F64) -> Elli
     xx: circle.add(stretch.mul(cosine)),
     xy: stretch.mul(sine).mul_int(-2),
     yy: circle.sub(stretch.mul(cosine)),
+    along: minor.mul(one).mul_int(2),
   }
 }
 
@@ -56,10 +57,26 @@ pub fn Ellipse.compare(self, center: Point, a: Point, b: Point) -> Int {
     unfold @remoteness(center, b)
   }
 
-  @xx.mul(Integer.from_i128(ax * ax - bx * bx))
-    .add(@xy.mul(Integer.from_i128(ax * ay - bx * by)))
-    .add(@yy.mul(Integer.from_i128(ay * ay - by * by)))
-    .sign()
+  @weigh(ax * ax - bx * bx, ax * ay - bx * by, ay * ay - by * by).sign()
+}
+
+// A squared lag that's beyond an edge by up to one part in this many counts as on it. So the last
+// of the 60 digits can't drop a sample that's right on the edge, as some of a lattice often are.
+pub const edge_parts = 1_000_000_000_000
+
+// Whether the point is in the ellipse that reaches `radius` from the center, along the azimuth.
+pub fn Ellipse.contains(self, center: Point, radius: Distance, point: Point) -> Bool {
+  (x, y) = offset(center, point)
+  edge = @along.mul_int(radius.units).mul_int(radius.units)
+  @weigh(x * x, x * y, y * y).mul_int(edge_parts).compare(edge.mul_int(edge_parts + 1)) <= 0
+}
+
+fn Ellipse.weigh(self, xx: i128, xy: i128, yy: i128) -> Integer {
+  claim result.value() == @xx.value() * xx + @xy.value() * xy + @yy.value() * yy
+
+  @xx.mul(Integer.from_i128(xx))
+    .add(@xy.mul(Integer.from_i128(xy)))
+    .add(@yy.mul(Integer.from_i128(yy)))
 }
 
 fn offset(from: Point, to: Point) -> (i128, i128) {

@@ -37,7 +37,7 @@ test "two rounded lags are never far enough off for the wrong one to seem surely
     }
 
     variogram = Variogram(Parameters { ..isotropic(:linear), range, minor_range, azimuth })
-    Ellipse { xx, xy, yy } = variogram.ellipse
+    Ellipse { xx, xy, yy, .. } = variogram.ellipse
     at_range = one.mul_int(2).mul(Integer.from_i128(i128(range.units) * minor_range.units).pow(2))
     for _ in 0..20 {
       // Rounding does the most harm where a point is as many ranges along the azimuth as across it.

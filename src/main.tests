@@ -280,3 +280,9 @@ test "with one range, the azimuth doesn't decide whether a sample is nearby" wit
   options = "--range 10 --cell 10 --bounds 0,0,0,0"
   with_tool(() => expect cells_for(rows, "{options} --azimuth 30") == cells_for(rows, options))
 }
+
+test "samples on the edge of a very narrow search are nearby" with scenarios {
+  rows = "A,30000,4,10\nB,30000,-4,10\nC,-30000,4,10\nD,-30000,-4,10\n"
+  options = "--range 50000 --minor-range 5 --azimuth {each(90, 270)} --cell 1 --bounds 0,0,0,0"
+  with_tool(() => expect cells_for(rows, options) == "0,0,estimated,10,625,140\n")
+}

@@ -1,5 +1,5 @@
 // Chooses the samples that a cell is estimated from.
-import ./ellipse { Ellipse }
+import ./ellipse { Ellipse, edge_parts }
 import ./geometry { Distance, Point }
 import ./model { Model }
 import ./samples { Amount, Sample }
@@ -13,13 +13,17 @@ pub data Search { radius: Distance, fewest: Count, most: Count } where fewest <=
 
 pub data Neighbor { at: Point, reading: Amount, lag_squared: F64 }
 
-// Keeps rounding from dropping a sample that's right on the ellipse, as happens when samples are
-// taken on a lattice.
-const edge_allowance = 1e-12
-
 pub fn is_nearby(model: Model, search: Search, cell: Point, sample: Point) -> Bool {
-  reach = F64(search.radius) / F64(model.variogram.parameters.range)
-  model.variogram.lag_squared(cell, sample) <= reach * reach * (1.0 + edge_allowance)
+  variogram = model.variogram
+  reach = F64(search.radius) / F64(variogram.parameters.range)
+  edge = reach * reach * (1.0 + 1.0 / F64(edge_parts))
+  lag_squared = variogram.lag_squared(cell, sample)
+
+  // The exact test would agree with these two, but is much slower.
+  if variogram.is_surely_less(edge, lag_squared) { return false }
+  if variogram.is_surely_less(lag_squared, edge) { return true }
+
+  variogram.ellipse.contains(cell, search.radius, sample)
 }
 
 // Returns the nearest first.
@@ -48,6 +52,10 @@ pub fn find(model: Model, search: Search, cell: Point) -> List<Neighbor> {
 
   var nearest = List<Neighbor>()
   for index, sample in model.survey.samples {
+    invariant nearest.size == min(
+      search.most,
+      model.survey.samples[..index].count(seen => is_nearby(model, search, cell, seen.at)),
+    )
     invariant every neighbor in nearest {
       is_nearby(model, search, cell, neighbor.at)
         and is_among(model.survey.samples[..index], neighbor)

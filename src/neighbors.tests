@@ -147,3 +147,36 @@ test "the order of the samples never changes a cell's neighbors, or their order"
   rng.shuffle(edit points)
   expect places(model_of(points, range, minor_range, azimuth), search, origin) == before
 }
+
+// A whole number with up to 14 digits, where short ones are as likely as long ones.
+type Scale { digits: Int, leading: Int } where 0 <= digits <= 13 and 1 <= leading <= 99
+
+fn Scale.value(self) -> Int { max(@leading * 10.pow(@digits) / 10, 1) }
+
+// The claims on the search call `is_nearby`, and so would share any mistake in it.
+test "a sample on the search's edge is nearby, and one just beyond it isn't" (
+  scales: (Scale, Scale),
+  range_factor: Proportion,
+) {
+  // The ellipse reaches 5 * long along the azimuth, and 5 * short across it.
+  (long, short) = (max(scales.0.value(), scales.1.value()), min(scales.0.value(), scales.1.value()))
+  search = Search { radius: Length.units(5 * long), fewest: 1, most: 1 }
+  (range, minor_range) = (Length.units(long * range_factor), Length.units(short * range_factor))
+  for quarters in -4..=4 {
+    model = model_of([origin], range, minor_range, F64(quarters * 90))
+    (east, north) = [(0, 1), (1, 0), (0, -1), (-1, 0)][quarters.floor_mod(4)]
+    for (a, b) in [(5, 0), (4, 3), (3, 4), (0, 5), (-3, 4), (-4, 3), (-5, 0)] {
+      // The step outward is a millionth of a unit, or 1e-11 of the way if that's more.
+      for beyond in [0, 1] {
+        along = a * long + beyond * (a * long / 100_000_000_000 + a.sign())
+        across = b * short + beyond * (b * short / 100_000_000_000 + b.sign())
+        sample = Point {
+          x: Length.units(along * east + across * north),
+          y: Length.units(along * north - across * east),
+        }
+
+        expect is_nearby(model, search, origin, sample) == (beyond == 0)
+      }
+    }
+  }
+}
