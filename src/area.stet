@@ -1,4 +1,6 @@
 // The sampled area, which is the convex hull of the samples and includes its edge.
+part proofs/area
+
 import ./geometry { Point }
 
 // The corners go counterclockwise. There are fewer than three if the samples lie on one line.
@@ -15,17 +17,48 @@ pub fn Area.around(points: [Point]) -> Area {
 
 // Leaves out the last point, with which the other half begins.
 fn half_hull(points: [Point]) -> List<Point> {
+  proved require points.size >= 2
+  proved require is_in_order(points, true) or is_in_order(points, false)
   claim every corner in result { points.has(corner) }
 
+  // With that last point, it's a convex chain that has every point on its left.
+  spec is_eastward = rank(points[0], true) <= rank(points[points.size - 1], true)
+  claim result.size > 0 and result[0] == points[0]
+  claim supports(result + [points[points.size - 1]], points, is_eastward)
+
   var chain = List<Point>()
-  for point in points {
+  for index, point in points {
+    invariant if index == 0 {
+      chain.size == 0
+    } else {
+      chain.size >= min(index, 2)
+        and chain[0] == points[0]
+        and chain[chain.size - 1] == points[index - 1]
+        and supports(chain, points[..index], is_eastward)
+    }
+
+    spec done = points[..index]
+    prove every other in done { rank(other, is_eastward) <= rank(point, is_eastward) }
+    proof if index > 0 { last_clears(done, point, is_eastward) }
     while chain.size >= 2 and turn(chain[chain.size - 2], chain[chain.size - 1], point) <= 0 {
+      invariant if index == 0 {
+        chain.size == 0
+      } else {
+        supports(chain, done, is_eastward)
+          and chain[0] == points[0]
+          and clears(done, chain[chain.size - 1], point, is_eastward)
+      }
+
+      proof may_pop(chain, done, point, is_eastward)
       _ = chain.pop()
     }
 
+    proof if index > 0 { may_push(chain, done, point, is_eastward) }
+    prove points[..index + 1] == done + [point]
     chain.push(point)
   }
 
+  prove chain == chain[..chain.size - 1] + [points[points.size - 1]]
   _ = chain.pop()
   chain
 }
@@ -59,6 +92,8 @@ pub spec fn lead(a: Point, b: Point, east: Int, north: Int) -> Int {
 
 // Returns twice the triangle's area, which is positive if a, b, c turn left.
 fn turn(a: Point, b: Point, c: Point) -> i128 {
+  claim result == side(a, b, c)
+
   i128(b.x.units - a.x.units) * (c.y.units - a.y.units)
     - i128(b.y.units - a.y.units) * (c.x.units - a.x.units)
 }
