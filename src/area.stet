@@ -5,14 +5,35 @@ import ./geometry { Point }
 
 // The corners go counterclockwise. There are fewer than three if the samples lie on one line.
 pub type Area { pub readonly corners: List<Point> }
+  claim fans_out(@corners)
+
+// Whichever way you face from the point, some sample is at least as far that way. That's what it
+// means to be in their convex hull, or on its edge.
+pub spec fn surround(samples: [Point], point: Point) -> Bool {
+  every east: Int, north: Int {
+    any sample in samples { lead(sample, point, east, north) >= 0 }
+  }
+}
 
 // This is Andrew's monotone chain.
 pub fn Area.around(points: [Point]) -> Area {
   claim every corner in result.corners { points.has(corner) }
+  claim every point: Point { result.covers(point) == surround(points, point) } by {
+    hull_is_exact(result, points, point)
+  }
 
   if points.size < 2 { return Area { corners: copy points } }
   eastward = points.sorted_by(point => (point.x, point.y))
-  Area { corners: half_hull(eastward) + half_hull(eastward.reversed()) }
+  westward = eastward.reversed()
+  (lower, upper) = (half_hull(eastward), half_hull(westward))
+  prove every corner in lower { points.has(corner) }
+  prove every corner in upper { points.has(corner) }
+  prove every corner in lower + upper { points.has(corner) }
+  prove supports(lower + [upper[0]], eastward, true)
+  prove supports(upper + [lower[0]], westward, false)
+  proof halves_join(lower, upper, eastward)
+  prove every point in points { encloses(lower + upper, point) }
+  Area { corners: lower + upper }
 }
 
 // Leaves out the last point, with which the other half begins.
@@ -73,15 +94,21 @@ pub fn Area.covers(self, point: Point) -> Bool {
     }
   }
 
+  claim if encloses(@corners, point) { result }
+
   first = @corners.first() else return false
   if @corners.size < 3 {
+    proof side_symmetry(first, @corners[@corners.size - 1], point)
     return is_on_segment(first, @corners[@corners.size - 1], point)
   }
 
   for i in 2..@corners.size {
+    invariant if encloses(@corners, point) { i == 2 or side(first, @corners[i - 1], point) > 0 }
+
     if is_in_triangle(first, @corners[i - 1], @corners[i], point) { return true }
   }
 
+  proof side_symmetry(first, @corners[@corners.size - 1], point)
   false
 }
 
@@ -109,6 +136,12 @@ fn is_in_triangle(a: Point, b: Point, c: Point, point: Point) -> Bool {
     leads_balance(a, b, c, point, east, north)
   }
 
+  claim result
+    == (side(a, b, c) > 0
+      and side(a, b, point) >= 0
+      and side(b, c, point) >= 0
+      and side(a, c, point) <= 0)
+
   turn(a, b, c) > 0 and turn(point, b, c) >= 0 and turn(point, c, a) >= 0 and turn(point, a, b) >= 0
 }
 
@@ -129,6 +162,8 @@ fn is_on_segment(a: Point, b: Point, point: Point) -> Bool {
   } by {
     leads_are_in_proportion(a, b, point, east, north)
   }
+
+  claim if side(a, b, point) == 0 and rank(a, true) <= rank(point, true) <= rank(b, true) { result }
 
   turn(point, a, b) == 0
     and min(a.x, b.x) <= point.x <= max(a.x, b.x)

@@ -1,6 +1,6 @@
 // Decides what each cell of the map gets: an estimate, or the reason for having none.
 import parallel
-import ./area { Area, lead }
+import ./area { Area, lead, surround }
 import ./geometry { Point }
 import ./grid { Grid }
 import ./kriging { Prediction }
@@ -37,12 +37,18 @@ type Planner { model: Model, search: Search, area: Area }
     any sample in @model.survey.samples { sample.at == corner }
   }
 
+  claim every point: Point { @area.covers(point) == is_in_sampled_area(@model, point) }
+
+spec fn is_in_sampled_area(model: Model, point: Point) -> Bool {
+  surround(model.survey.samples.map(sample => sample.at), point)
+}
+
 fn Planner.new(model: Model, search: Search) -> Planner {
   Planner { model, search, area: Area.around(model.survey.samples.map(sample => sample.at)) }
 }
 
 fn Planner.decide(self, center: Point) -> Cell {
-  spec is_inside = @area.covers(center)
+  spec is_inside = is_in_sampled_area(@model, center)
   spec nearby = @model.survey.samples.count(sample => is_nearby(@model, @search, center, sample.at))
   claim if not is_inside {
     succeeds and result is :unsupported(:outside_sampled_area)

@@ -183,3 +183,92 @@ proof fn last_clears(done: [Point], next: Point, is_eastward: Bool) {
     tie_is_straight(done[done.size - 1], point, next, is_eastward)
   }
 }
+
+// The triangles that `covers` tries all go counterclockwise.
+spec fn fans_out(corners: [Point]) -> Bool {
+  every i in 2..corners.size { side(corners[0], corners[i - 1], corners[i]) > 0 }
+}
+
+// The point is on the left of every edge, and between the ends if the edges make only a line.
+spec fn encloses(corners: [Point], point: Point) -> Bool {
+  last = corners.last() else return false
+  is_left_of(corners, point)
+    and side(last, corners[0], point) >= 0
+    and (corners.size >= 3 or rank(corners[0], true) <= rank(point, true) <= rank(last, true))
+}
+
+proof fn halves_join(lower: [Point], upper: [Point], points: [Point]) {
+  require lower.size > 0, upper.size > 0
+  require supports(lower + [upper[0]], points, true),
+    supports(upper + [lower[0]], points.reversed(), false)
+  claim fans_out(lower + upper)
+  claim every point in points { encloses(lower + upper, point) }
+
+  corners = lower + upper
+  (below, above) = (lower + [upper[0]], upper + [lower[0]])
+  prove every i in 2..corners.size { side(corners[0], corners[i - 1], corners[i]) > 0 } by {
+    if i <= lower.size {
+      prove side(below[0], below[i - 1], below[i]) > 0
+    } else {
+      prove side(above[i - 1 - lower.size], above[i - lower.size], above[upper.size]) > 0
+      side_symmetry(corners[0], corners[i - 1], corners[i])
+    }
+  }
+
+  prove every point in points { encloses(corners, point) } by {
+    prove points.reversed().has(point)
+    prove is_left_of(below, point) and is_left_of(above, point)
+    prove side(above[upper.size - 1], above[upper.size], point) >= 0
+    prove every i in 1..corners.size { side(corners[i - 1], corners[i], point) >= 0 } by {
+      if i <= lower.size {
+        prove side(below[i - 1], below[i], point) >= 0
+      } else {
+        prove side(above[i - 1 - lower.size], above[i - lower.size], point) >= 0
+      }
+    }
+  }
+}
+
+proof fn some_sample_leads(samples: [Point], point: Point, east: Int, north: Int) {
+  require surround(samples, point), east.abs() <= tilt, north.abs() <= tilt
+  claim any sample in samples { lead(sample, point, east, north) >= 0 }
+}
+
+proof fn lead_across_edge(a: Point, b: Point, sample: Point, point: Point) {
+  claim lead(sample, point, b.y.units - a.y.units, a.x.units - b.x.units)
+    == side(a, b, point) - side(a, b, sample)
+}
+
+proof fn stays_left(samples: [Point], point: Point, a: Point, b: Point) {
+  require surround(samples, point), every sample in samples { side(a, b, sample) >= 0 }
+  claim side(a, b, point) >= 0
+
+  some_sample_leads(samples, point, b.y.units - a.y.units, a.x.units - b.x.units)
+  prove every sample in samples {
+    lead(sample, point, b.y.units - a.y.units, a.x.units - b.x.units) <= side(a, b, point)
+  } by {
+    lead_across_edge(a, b, sample, point)
+  }
+}
+
+// Edges that enclose the samples also enclose each point that they surround.
+proof fn stays_enclosed(corners: [Point], samples: [Point], point: Point) {
+  require surround(samples, point), every sample in samples { encloses(corners, sample) }
+  claim encloses(corners, point)
+
+  some_sample_leads(samples, point, tilt, 1)
+  some_sample_leads(samples, point, -tilt, -1)
+  prove every i in 1..corners.size { side(corners[i - 1], corners[i], point) >= 0 } by {
+    stays_left(samples, point, corners[i - 1], corners[i])
+  }
+
+  stays_left(samples, point, corners[corners.size - 1], corners[0])
+}
+
+proof fn hull_is_exact(area: Area, samples: [Point], point: Point) {
+  require every corner in area.corners { samples.has(corner) }
+  require every sample in samples { encloses(area.corners, sample) }
+  claim area.covers(point) == surround(samples, point)
+
+  if surround(samples, point) { stays_enclosed(area.corners, samples, point) }
+}
