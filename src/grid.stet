@@ -23,6 +23,9 @@ pub Bounds is FromText {
 
 pub fn Bounds.around(points: [Point]) -> Bounds {
   require points.size > 0
+  claim every point in points {
+    result.west <= point.x <= result.east and result.south <= point.y <= result.north
+  }
 
   var west = points[0].x, south = points[0].y, east = points[0].x, north = points[0].y
   for point in points {
@@ -49,6 +52,17 @@ pub type Grid {
 
 // Centers are on multiples of the cell size, so that maps from different surveys line up.
 pub fn Grid.covering(bounds: Bounds, cell_size: Distance) -> Grid {
+  claim if succeeds {
+    result.cell_size == cell_size and 1 <= result.columns * result.rows <= max_cells
+  }
+
+  claim if succeeds {
+    result.northwest.x.units % cell_size.units == 0
+      and result.northwest.y.units % cell_size.units == 0
+  }
+
+  claim if succeeds { result.fits(bounds) }
+
   west = nearest_multiple(bounds.west, cell_size)
   north = nearest_multiple(bounds.north, cell_size)
   columns = nearest_multiple(bounds.east, cell_size) - west + 1
@@ -57,7 +71,23 @@ pub fn Grid.covering(bounds: Bounds, cell_size: Distance) -> Grid {
   Grid { cell_size, northwest: Point { x: cell_size * west, y: cell_size * north }, columns, rows }
 }
 
+// Each edge of the bounds is in the grid's outermost column or row on that side.
+pub spec fn Grid.fits(self, bounds: Bounds) -> Bool {
+  (west, north, size) = (@northwest.x.units, @northwest.y.units, @cell_size.units)
+  is_in_cell(bounds.west, west, size)
+    and is_in_cell(bounds.east, west + (@columns - 1) * size, size)
+    and is_in_cell(bounds.north, north, size)
+    and is_in_cell(bounds.south, north - (@rows - 1) * size, size)
+}
+
+// A line between two cells belongs to the eastern or northern one.
+spec fn is_in_cell(position: Length, center: Int, size: Int) -> Bool {
+  -size <= 2 * (position.units - center) < size
+}
+
 fn nearest_multiple(length: Length, step: Distance) -> Int {
+  claim is_in_cell(length, result * step.units, step.units)
+
   (2 * length.units + step.units).floor_div(2 * step.units)
 }
 
@@ -65,6 +95,14 @@ pub fn Grid.cell_count(self) -> Int { @columns * @rows }
 
 pub fn Grid.center(self, index: Int) -> Point {
   require 0 <= index < @cell_count()
+  claim every row in 0..@rows {
+    every column in 0..@columns {
+      if index == row * @columns + column {
+        result.x.units == @northwest.x.units + column * @cell_size.units
+          and result.y.units == @northwest.y.units - row * @cell_size.units
+      }
+    }
+  }
 
   Point {
     x: @northwest.x + @cell_size * (index % @columns),

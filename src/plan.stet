@@ -17,11 +17,73 @@ pub type Plan {
   pub readonly target: Amount,
   pub readonly cells: List<Cell>,
 }
+  claim @cells.size == @grid.columns * @grid.rows
 
 pub fn Plan.new(model: Model, search: Search, grid: Grid, target: Amount) -> Plan {
+  claim if succeeds {
+    identical(result.samples, model.survey.samples)
+      and result.grid == grid
+      and identical(result.target, target)
+  }
+
+  claim if succeeds { result.follows(model, search) }
+
+  // The plan only fails if kriging does, at a cell that should have had an estimate.
+  claim if fails {
+    any index in 0..grid.columns * grid.rows { cannot_be_kriged(model, search, grid.center(index)) }
+  }
+
+  // Nothing is extrapolated: whichever way you face, some sample is at least as far that way.
+  claim if succeeds {
+    every index, cell in result.cells {
+      every east: Int, north: Int {
+        if cell is :estimated(_) {
+          any sample in model.survey.samples {
+            lead(sample.at, grid.center(index), east, north) >= 0
+          }
+        }
+      }
+    }
+  }
+
   planner = Planner(model, search)
   cells = parallel.filled_by(grid.cell_count(), index => planner.decide(grid.center(index)))
   Plan { samples: model.survey.samples, grid, target, cells }
+}
+
+// Every cell is the right one for its own center.
+pub spec fn Plan.follows(self, model: Model, search: Search) -> Bool {
+  every index, cell in @cells { is_right(cell, model, search, @grid.center(index)) }
+}
+
+spec fn is_right(cell: Cell, model: Model, search: Search, center: Point) -> Bool {
+  match cell {
+    :unsupported(:outside_sampled_area) => not is_in_sampled_area(model, center)
+    :unsupported(:too_few_neighbors) =>
+      is_in_sampled_area(model, center) and not is_supported(model, search, center)
+    :estimated(prediction) => is_supported(model, search, center)
+      and kriging.predict(
+        model.variogram,
+        neighbors.find(model, search, center),
+        center,
+      ) returns kriged
+      and identical(prediction, kriged)
+  }
+}
+
+spec fn cannot_be_kriged(model: Model, search: Search, center: Point) -> Bool {
+  is_supported(model, search, center)
+    and kriging.predict(model.variogram, neighbors.find(model, search, center), center) fails _
+}
+
+spec fn is_in_sampled_area(model: Model, point: Point) -> Bool {
+  surround(model.survey.samples.map(sample => sample.at), point)
+}
+
+spec fn is_supported(model: Model, search: Search, center: Point) -> Bool {
+  is_in_sampled_area(model, center)
+    and model.survey.samples.count(sample => is_nearby(model, search, center, sample.at))
+      >= search.fewest
 }
 
 pub fn Plan.shortfall(self, prediction: Prediction) -> F64 {
@@ -39,23 +101,15 @@ type Planner { model: Model, search: Search, area: Area }
 
   claim every point: Point { @area.covers(point) == is_in_sampled_area(@model, point) }
 
-spec fn is_in_sampled_area(model: Model, point: Point) -> Bool {
-  surround(model.survey.samples.map(sample => sample.at), point)
-}
-
 fn Planner.new(model: Model, search: Search) -> Planner {
   Planner { model, search, area: Area.around(model.survey.samples.map(sample => sample.at)) }
 }
 
 fn Planner.decide(self, center: Point) -> Cell {
-  spec is_inside = is_in_sampled_area(@model, center)
-  spec nearby = @model.survey.samples.count(sample => is_nearby(@model, @search, center, sample.at))
-  claim if not is_inside {
-    succeeds and result is :unsupported(:outside_sampled_area)
-  } else if nearby < @search.fewest {
-    succeeds and result is :unsupported(:too_few_neighbors)
+  claim if succeeds {
+    is_right(result, @model, @search, center)
   } else {
-    fails or result is :estimated(_)
+    cannot_be_kriged(@model, @search, center)
   }
 
   // Nothing is extrapolated: whichever way you face, some sample is at least as far that way.
