@@ -9,7 +9,7 @@ import ./kriging { NegativeVariance }
 import ./model { Model, Refusal }
 import ./options { Format, Options }
 import ./plan { Plan }
-import ./samples { BadFile }
+import ./samples { BadFile, Sample }
 import ./summary
 import ./survey { Disagreement, Survey }
 import ./svg_output
@@ -22,8 +22,27 @@ const exit_output_lost: u8 = 3
 
 data OutputIsInput {}
 
-fn make_plan(options: Options, text: Str) -> Plan {
-  survey = Survey(samples.parse(text, options.nutrient))
+fn make_plan(options: Options, given: [Sample]) -> Plan {
+  // The plan is the one for these samples and the user's options, and both checks passed.
+  claim before Plan.new(model, search, _, _) {
+    last Survey.new(checked) returned survey
+      and identical(checked, given)
+      and identical(model.survey, survey)
+      and identical(model.variogram.parameters, options.parameters())
+      and search == options.search()
+  }
+
+  claim if succeeds { last Plan.new returned made and identical(result, made) }
+
+  claim if succeeds {
+    identical(result.target, options.target)
+      and result.grid.cell_size == options.cell
+      and result.grid.fits(
+        options.bounds else Bounds.around(result.samples.map(sample => sample.at))
+      )
+  }
+
+  survey = Survey(given)
   bounds = options.bounds else Bounds.around(survey.samples.map(sample => sample.at))
   cells = Grid.covering(bounds, options.cell)
   Plan(Model(survey, Variogram(options.parameters())), options.search(), cells, options.target)
@@ -50,6 +69,15 @@ fn stop(exit_code: u8, message: Str) -> u8 {
 fn main() -> u8 {
   // Nothing is written unless the samples and the model were accepted, for every cell.
   claim before io.save_or_print(_, _) { make_plan returned _ }
+  claim before write(written, _, _) { last make_plan returned made and identical(made, written) }
+
+  // A file is only saved to once it has been found not to be the one that was read.
+  claim before io.save_or_print(out, _) {
+    if out is some(path) {
+      last io.read_text(input, _) returned _ and io.is_same_file(input, path) returned false
+    }
+  }
+
   claim never uses files except [files.read, io.save_or_print]
 
   options = cli.read<Options>("krige") catch error { return cli.report(error) }
@@ -60,7 +88,7 @@ fn main() -> u8 {
     }
   }
 
-  planned = make_plan(options, text) catch failure {
+  planned = make_plan(options, samples.parse(text, options.nutrient)) catch failure {
     return match failure {
       BadFile(problem) => stop(exit_bad_input, "{options.samples.text()}: {problem.message()}")
       TooManyCells(problem) => stop(exit_bad_input, problem.message())

@@ -16,6 +16,10 @@ pub type Model { pub readonly survey: Survey, pub readonly variogram: Variogram 
 pub data Refusal { shape: Shape, sample: Sample, closest: Sample }
 
 pub fn Model.new(take survey: Survey, variogram: Variogram) -> Model {
+  claim if succeeds {
+    identical(result.survey, old survey) and identical(result.variogram, variogram)
+  }
+
   samples = survey.samples
 
   // Taking the margin off the diagonal takes it off each eigenvalue.
