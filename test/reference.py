@@ -1,16 +1,19 @@
 #!/usr/bin/env python3
-"""Compares the built program's CSV with a plain textbook version, on random surveys.
+"""Compares all that the built program prints with a plain textbook version, on random surveys.
 
 It shares no method with the program: it solves the variogram form of the equations by Gaussian
-elimination, and finds the sampled area from the widest gap between bearings.
+elimination, and finds the sampled area from the samples' bearings. Here a position is a whole
+number of millionths, so that ties and edges are exact.
 """
-import csv
 import math
 import os
 import random
 import subprocess
 from collections import Counter
+from fractions import Fraction
 
+UNIT = 10**6
+COMPASS = [(0, 1), (1, 1), (1, 0), (1, -1), (0, -1), (-1, -1), (-1, 0), (-1, 1)]
 CURVES = {
     "spherical": lambda h: 1.5 * h - 0.5 * h**3 if h < 1 else 1,
     "exponential": lambda h: 1 - math.exp(-3 * h),
@@ -18,25 +21,52 @@ CURVES = {
     "linear": lambda h: min(h, 1),
 }
 
+# Counts the kinds of case that came up, so that none can drop out of the draws unnoticed.
+seen = Counter()
 
-def separation(options, a, b):
-    """The distance from a to b, with the part across the azimuth stretched."""
-    angle = math.atan2(b[0] - a[0], b[1] - a[1]) - math.radians(options["azimuth"])
-    stretch = options["range"] / options["minor-range"]
-    return math.dist(a, b) * math.hypot(math.cos(angle), stretch * math.sin(angle))
+
+def millionths(length):
+    return round(Fraction(length) * UNIT)
+
+
+def spell(length):
+    whole, part = divmod(abs(length), UNIT)
+    return f"{'-' * (length < 0)}{whole}.{part:06}".rstrip("0").rstrip(".")
+
+
+def with_defaults(options):
+    defaults = {"nugget": 0, "azimuth": 0, "min-neighbors": 3, "max-neighbors": 16}
+    return {**defaults, "minor-range": options["range"], "radius": options["range"], **options}
+
+
+def squared_separation(options, a, b):
+    """The part across the azimuth is stretched. It's exact wherever README.md says ties are."""
+    azimuth = 0 if options["range"] == options["minor-range"] else options["azimuth"]
+    x, y = b[0] - a[0], b[1] - a[1]
+    if azimuth % 45 == 0:
+        (east, north), divide = COMPASS[int(azimuth // 45) % 8], Fraction
+    else:
+        east, north = math.sin(math.radians(azimuth)), math.cos(math.radians(azimuth))
+        divide = lambda top, bottom: top / bottom
+    along = (x * east + y * north) * options["minor-range"]
+    across = (x * north - y * east) * options["range"]
+    scale = (east**2 + north**2) * (options["minor-range"] * UNIT) ** 2
+    return divide(along**2 + across**2, scale)
 
 
 def variogram(options, a, b):
     if a == b:
         return 0
-    rise = CURVES[options["shape"]](separation(options, a, b) / options["range"])
+    rise = CURVES[options["shape"]](math.sqrt(squared_separation(options, a, b)) / options["range"])
     return options["nugget"] + (options["sill"] - options["nugget"]) * rise
 
 
 def is_surrounded(cell, places):
-    bearings = sorted(math.atan2(y - cell[1], x - cell[0]) for x, y in places)
-    following = bearings[1:] + [bearings[0] + math.tau]
-    return all(b - a <= math.pi for a, b in zip(bearings, following))
+    """A cell is outside if all the bearings are less than half a turn on from one of them."""
+    offsets = [(x - cell[0], y - cell[1]) for x, y in places]
+    return not any(
+        all((x * v - y * u, x * u + y * v) > (0, 0) for u, v in offsets) for x, y in offsets
+    )
 
 
 def solve(matrix, right):
@@ -52,28 +82,98 @@ def solve(matrix, right):
 def expected_cell(options, readings, cell):
     if not is_surrounded(cell, readings):
         return "unsupported:outside_sampled_area", None
-    near = [at for at in readings if separation(options, cell, at) <= options["radius"]]
-    if len(near) < options["min-neighbors"]:
+
+    # Of equally near samples, the western sorts first, and then the southern.
+    ranked = sorted((squared_separation(options, cell, at), at) for at in readings)
+    edge, most = options["radius"] ** 2, options["max-neighbors"]
+    ranked = [(square, at) for square, at in ranked if square <= edge]
+    seen["a sample on the search's edge"] += any(square == edge for square, _ in ranked)
+    if len(ranked) < options["min-neighbors"]:
         return "unsupported:too_few_neighbors", None
 
-    near = sorted(near, key=lambda at: separation(options, cell, at))[: options["max-neighbors"]]
-    matrix = [[variogram(options, a, b) for b in near] + [1] for a in near]
-    matrix.append([1] * len(near) + [0])
-    right = [variogram(options, a, cell) for a in near] + [1]
-    solution = solve(matrix, right)
-    estimate = sum(weight * readings[at] for weight, at in zip(solution, near))
-    variance = sum(a * b for a, b in zip(solution, right))
+    if cell in readings:
+        seen["a cell on a sample"] += 1
+        estimate, variance = readings[cell], 0
+    else:
+        if len(ranked) > most and ranked[most - 1][0] == ranked[most][0]:
+            seen["a tie for last place"] += 1
+        near = [at for _, at in ranked[:most]]
+        matrix = [[variogram(options, a, b) for b in near] + [1] for a in near]
+        matrix.append([1] * len(near) + [0])
+        right = [variogram(options, a, cell) for a in near] + [1]
+        solution = solve(matrix, right)
+        estimate = sum(weight * readings[at] for weight, at in zip(solution, near))
+        variance = sum(a * b for a, b in zip(solution, right))
     return "estimated", [estimate, variance, max(options["target"] - estimate, 0)]
 
 
-def compare(seed, statuses):
-    rng = random.Random(seed)
-    readings = {
-        (round(rng.uniform(-80, 80), 4), round(rng.uniform(-50, 70), 4)): rng.uniform(0, 60)
-        for _ in range(rng.randint(3, 40))
-    }
+def expected_grid(options, places):
+    """Returns the centers' x from west to east, and their y from north to south."""
+    if "bounds" in options:
+        west, south, east, north = map(millionths, options["bounds"].split(","))
+    else:
+        xs, ys = zip(*places)
+        west, south, east, north = min(xs), min(ys), max(xs), max(ys)
+
+    def centers(low, high):
+        size = millionths(options["cell"])
+        around = (n * size for n in range(low // size - 1, high // size + 2))
+        return [at for at in around if 2 * at - size <= 2 * high and 2 * low < 2 * at + size]
+
+    return centers(west, east), centers(south, north)[::-1]
+
+
+def run(samples, options):
+    with open("survey.csv", "w") as file:
+        file.write("name,x,y,value\n")
+        for index, ((x, y), reading) in enumerate(samples):
+            file.write(f"S{index},{spell(x)},{spell(y)},{reading}\n")
+
+    command = [os.environ["PROGRAM"], "survey.csv"] + [f"--{k}={v}" for k, v in options.items()]
+    return subprocess.run(command, capture_output=True, text=True)
+
+
+def check_rows(printed, cells):
+    heading, *rows = printed.splitlines()
+    assert heading == "x,y,status,estimate,variance,shortfall", heading
+    assert len(rows) == len(cells), (len(rows), len(cells))
+    for row, ((x, y), (status, amounts)) in zip(rows, cells.items()):
+        fields = row.split(",")
+        assert len(fields) == 6 and fields[:3] == [spell(x), spell(y), status], (row, x, y, status)
+        if amounts is None:
+            assert fields[3:] == ["", "", ""], row
+        else:
+            # The program prints six significant digits.
+            for text, amount in zip(fields[3:], amounts):
+                assert math.isclose(float(text), amount, rel_tol=6e-6), (row, amounts)
+        seen[status] += 1
+
+
+def compare(samples, given):
+    options, readings, result = with_defaults(given), dict(samples), run(samples, given)
+    xs, ys = expected_grid(options, readings)
+    cells = {(x, y): expected_cell(options, readings, (x, y)) for y in ys for x in xs}
+    assert result.returncode == 0, result.stderr
+    check_rows(result.stdout, cells)
+
+    count = Counter(status for status, _ in cells.values())
+    assert result.stderr.splitlines()[:4] == [
+        f"Sampled locations: {len(readings)}",
+        f"Cells: {len(xs)} by {len(ys)}, each {options['cell']} wide",
+        f"Estimated: {count['estimated']}",
+        f"Unsupported: {count['unsupported:outside_sampled_area']} outside the sampled area, "
+        f"{count['unsupported:too_few_neighbors']} with too few samples nearby",
+    ], result.stderr
+
+
+def scattered(seed, rng):
+    def place():
+        x, y = round(rng.uniform(-80, 80), 4), round(rng.uniform(-50, 70), 4)
+        return millionths(x), millionths(y)
+
+    samples = [(place(), rng.uniform(0, 60)) for _ in range(rng.randint(3, 40))]
     shape = list(CURVES)[seed % 4]
-    options = {
+    return samples, {
         "shape": shape,
         "sill": rng.uniform(20, 90),
         "nugget": rng.uniform(5, 20) if shape in ("gaussian", "linear") else rng.choice([0, 4]),
@@ -86,28 +186,48 @@ def compare(seed, statuses):
         "target": 30,
         "cell": 12.5,
     }
-    with open("survey.csv", "w") as file:
-        file.write("name,x,y,value\n")
-        for index, ((x, y), reading) in enumerate(readings.items()):
-            file.write(f"S{index},{x},{y},{reading}\n")
-
-    command = [os.environ["PROGRAM"], "survey.csv"] + [f"--{k}={v}" for k, v in options.items()]
-    run = subprocess.run(command, capture_output=True, text=True)
-    assert run.returncode == 0, (seed, run.stderr)
-    for row in csv.DictReader(run.stdout.splitlines()):
-        status, amounts = expected_cell(options, readings, (float(row["x"]), float(row["y"])))
-        found = [row["estimate"], row["variance"], row["shortfall"]]
-        assert row["status"] == status, (seed, row, status)
-        if amounts is None:
-            assert found == ["", "", ""], (seed, row)
-        else:
-            # The program prints six significant digits.
-            for text, amount in zip(found, amounts):
-                assert math.isclose(float(text), amount, rel_tol=6e-6), (seed, row, amounts)
-        statuses[status] += 1
 
 
-statuses = Counter()
-for seed in range(60):
-    compare(seed, statuses)
-assert len(statuses) == 3 and min(statuses.values()) > 300, statuses
+def lattice(seed, rng):
+    """Samples in rows, with gaps, in any order. It may be one row, one column or one sample."""
+    west, south = rng.choice([(0, 0), (-20, -30), (512300, 4251000), (-999999990, 999999900)])
+    columns, rows = rng.choice([1, 3, 4, 6]), rng.choice([1, 2, 5, 6])
+    places = [(west + 10 * x, south + 10 * y) for x in range(columns) for y in range(rows)]
+    places = rng.sample(places, math.ceil(len(places) * rng.choice([0.5, 0.8, 1])))
+    samples = [((x * UNIT, y * UNIT), rng.uniform(0, 60)) for x, y in places]
+
+    shape, reach = list(CURVES)[seed % 4], rng.choice([10, 20, 25, 50])
+    fewest = rng.randint(1, 3)
+    left, bottom = west + rng.randint(-4, 8) * 2.5, south + rng.randint(-4, 8) * 2.5
+    right, top = left + rng.randint(0, 20) * 2.5, bottom + rng.randint(0, 20) * 2.5
+    optional = {
+        "minor-range": rng.choice([reach, reach // 2, reach // 2]),
+        "azimuth": rng.choice([45 * rng.randint(-8, 8)] * 2 + [rng.uniform(-360, 360)]),
+        "radius": rng.choice([10, 15, 25, 100]),
+        "min-neighbors": fewest,
+        "max-neighbors": rng.randint(3, 7),
+        "bounds": f"{left},{bottom},{right},{top}",
+    }
+    options = {"shape": shape, "sill": 50, "range": reach, "target": 30}
+    options["cell"] = rng.choice([4, 5, 5, 7.5, 10])
+    if shape in ("gaussian", "linear") or rng.random() < 0.5:
+        options["nugget"] = rng.uniform(10, 20)
+    options.update((name, value) for name, value in optional.items() if rng.random() < 0.6)
+    return samples, options
+
+
+def check(draw, seeds, at_least):
+    seen.clear()
+    for seed in range(seeds):
+        samples, options = draw(seed, random.Random(seed))
+        try:
+            compare(samples, options)
+        except AssertionError as error:
+            raise AssertionError(draw.__name__, seed, options) from error
+    assert all(seen[kind] > least for kind, least in at_least.items()), (draw.__name__, seen)
+
+
+STATUSES = ["estimated", "unsupported:outside_sampled_area", "unsupported:too_few_neighbors"]
+TIES = ["a cell on a sample", "a sample on the search's edge", "a tie for last place"]
+check(scattered, 60, dict.fromkeys(STATUSES, 300))
+check(lattice, 240, dict.fromkeys(STATUSES + TIES, 300))
