@@ -2,12 +2,13 @@
 """Compares all that the built program prints with a plain textbook version, on random surveys.
 
 It shares no method with the program: it solves the variogram form of the equations by Gaussian
-elimination, and finds the sampled area from the samples' bearings. Here a position is a whole
-number of millionths, so that ties and edges are exact.
+elimination, finds the sampled area from the samples' bearings, and judges a model by its
+eigenvalues. Here a position is a whole number of millionths, so that ties and edges are exact.
 """
 import math
 import os
 import random
+import re
 import subprocess
 from collections import Counter
 from fractions import Fraction
@@ -77,6 +78,25 @@ def solve(matrix, right):
         rows = [[a - row[k] * b for a, b in zip(row, pivot)] for row in rows]
         rows[k] = pivot
     return [row[-1] for row in rows]
+
+
+def least_eigenvalue(matrix):
+    """This is Jacobi's method, which turns each pair of axes until only the diagonal is left."""
+    rows = [list(row) for row in matrix]
+    pairs = [(p, q) for q in range(len(rows)) for p in range(q)]
+    while any(abs(rows[p][q]) > 1e-14 for p, q in pairs):
+        for p, q in pairs:
+            if abs(rows[p][q]) <= 1e-14:
+                continue
+            gap = rows[q][q] - rows[p][p]
+            angle = math.atan(2 * rows[p][q] / gap) / 2 if gap else math.pi / 4
+            cos, sin = math.cos(angle), math.sin(angle)
+            for row in rows:
+                row[p], row[q] = cos * row[p] - sin * row[q], sin * row[p] + cos * row[q]
+            both = list(zip(rows[p], rows[q]))
+            rows[p] = [cos * a - sin * b for a, b in both]
+            rows[q] = [sin * a + cos * b for a, b in both]
+    return min(rows[i][i] for i in range(len(rows)))
 
 
 def expected_cell(options, readings, cell):
@@ -149,10 +169,41 @@ def check_rows(printed, cells):
         seen[status] += 1
 
 
+def check_refusal(result, explanation):
+    assert result.returncode == 1 and result.stdout == "" and explanation in result.stderr, result
+    seen[explanation] += 1
+
+
 def compare(samples, given):
     options, readings, result = with_defaults(given), dict(samples), run(samples, given)
+    disputed = {at for at, reading in samples if readings[at] != reading}
+    if disputed:
+        check_refusal(result, "samples at one location disagree")
+        named = sorted(re.findall(r"(S\d+) \(line (\d+)\)", result.stderr))
+        guilty = [(f"S{i}", str(i + 2)) for i, (at, _) in enumerate(samples) if at in disputed]
+        assert named == sorted(guilty), result.stderr
+        return
+
+    sill = options["sill"]
+    correlations = [[1 - variogram(options, a, b) / sill for b in readings] for a in readings]
+    least = least_eigenvalue(correlations)
+    if least <= 1e-9:
+        check_refusal(result, "matrix for these samples isn't positive definite")
+        seen["an eigenvalue that's clearly negative"] += least < -1e-3
+        seen["an eigenvalue just under the margin"] += least > 5e-10
+        return
+
     xs, ys = expected_grid(options, readings)
     cells = {(x, y): expected_cell(options, readings, (x, y)) for y in ys for x in xs}
+    for (x, y), (_, amounts) in cells.items():
+        if amounts and amounts[1] < 0:
+            check_refusal(result, "it gives a negative variance")
+            assert f"at ({spell(x)}, {spell(y)})," in result.stderr, (x, y, result.stderr)
+            return
+
+    seen["an eigenvalue just over the margin"] += least < 2e-9
+    seen["samples that agree"] += len(readings) < len(samples)
+    seen["a map"] += 1
     assert result.returncode == 0, result.stderr
     check_rows(result.stdout, cells)
 
@@ -216,6 +267,44 @@ def lattice(seed, rng):
     return samples, options
 
 
+def repeated(seed, rng):
+    """Some locations are sampled again. A reading that differs may do so only in its last bit."""
+    samples, options = lattice(seed, rng)
+    for at, reading in rng.choices(samples, k=rng.randint(1, 5)):
+        if seed % 3 == 0:
+            reading = rng.choice([reading, reading + 1, math.nextafter(reading, 99)])
+        samples.insert(rng.randint(0, len(samples)), (at, reading))
+    return samples, options
+
+
+def linear_in_a_plane(seed, rng):
+    """The linear shape fails on lattices about 0.7 ranges apart, or only once a gap is filled."""
+    side, spacing = rng.choice([5, 6, 6, 7]), rng.randint(69, 74)
+    places = [(x * spacing * UNIT, y * spacing * UNIT) for x in range(side) for y in range(side)]
+    middle = side // 2 * spacing * UNIT
+    if seed % 3:
+        places.remove((middle, middle))
+    rng.shuffle(places)
+    options = {"shape": "linear", "sill": 10.0 ** rng.randint(-6, 6), "range": 100, "target": 30}
+    options.update({"cell": spacing, "radius": 999, "max-neighbors": 99})
+    if seed % 5 == 0:
+        options["bounds"] = "0,0,0,0"
+    return [(at, rng.uniform(0, 60)) for at in places], options
+
+
+def nearly_singular(seed, rng):
+    """Two samples are so close that the model is near the margin, on either side of it.
+
+    Rounding would show in its estimates, so the one cell is on a sample.
+    """
+    x, y = rng.randint(0, 2500), rng.randint(1000, 2500)
+    places = [(0, 0), (x, y), (90 * UNIT, 0), (0, 70 * UNIT), (-60 * UNIT, -80 * UNIT)]
+    rng.shuffle(places)
+    options = {"shape": "gaussian", "sill": 10.0 ** rng.randint(-6, 6), "range": 100, "target": 30}
+    options.update({"cell": 10, "bounds": "90,0,90,0"})
+    return [(at, rng.uniform(0, 60)) for at in places], options
+
+
 def check(draw, seeds, at_least):
     seen.clear()
     for seed in range(seeds):
@@ -231,3 +320,10 @@ STATUSES = ["estimated", "unsupported:outside_sampled_area", "unsupported:too_fe
 TIES = ["a cell on a sample", "a sample on the search's edge", "a tie for last place"]
 check(scattered, 60, dict.fromkeys(STATUSES, 300))
 check(lattice, 240, dict.fromkeys(STATUSES + TIES, 300))
+check(repeated, 90, dict.fromkeys(["samples that agree", "samples at one location disagree"], 15))
+
+VERDICTS = ["a map", "an eigenvalue that's clearly negative", "it gives a negative variance"]
+check(linear_in_a_plane, 30, dict.fromkeys(VERDICTS, 3))
+
+MARGINS = ["an eigenvalue just under the margin", "an eigenvalue just over the margin"]
+check(nearly_singular, 60, dict.fromkeys(MARGINS, 10))
