@@ -12,6 +12,7 @@ import re
 import subprocess
 from collections import Counter
 from fractions import Fraction
+from xml.etree import ElementTree
 
 UNIT = 10**6
 COMPASS = [(0, 1), (1, 1), (1, 0), (1, -1), (0, -1), (-1, -1), (-1, 0), (-1, 1)]
@@ -169,6 +170,67 @@ def check_rows(printed, cells):
         seen[status] += 1
 
 
+def expected_maps(cells):
+    """Returns the symbols that each cell may have, in each of the three maps."""
+    marks = {"unsupported:outside_sampled_area": ".", "unsupported:too_few_neighbors": "?"}
+    estimated = {at: amounts for at, (_, amounts) in cells.items() if amounts}
+    shortfalls = {at: amounts[2] for at, amounts in estimated.items() if amounts[2] > 0}
+    estimates = {at: amounts[0] for at, amounts in estimated.items()}
+    deviations = {at: math.sqrt(amounts[1]) for at, amounts in estimated.items()}
+
+    def bands(value, low, high):
+        """Rounding decides between two bands for a value that's on the line between them."""
+        slack = 1e-9 * max(abs(low), abs(high))
+        edges = [low + (high - low) * n / 5 for n in range(6)]
+        return [str(n + 1) for n in range(5) if edges[n] - slack <= value <= edges[n + 1] + slack]
+
+    maps = []
+    for values in shortfalls, estimates, deviations:
+        low = 0 if values is shortfalls else min(values.values(), default=0)
+        high = max(values.values(), default=0)
+        maps.append([
+            bands(values[at], low, high) if at in values else [marks.get(status, "-")]
+            for at, (status, _) in cells.items()
+        ])
+    return maps
+
+
+def text_maps(printed):
+    blocks = [block.splitlines()[1:] for block in printed.split("\n\n")[1::2]]
+    return [[row.split(" ") for row in block] for block in blocks]
+
+
+def svg_maps(printed, columns, rows):
+    """Reads each panel's colors back as the symbols of the text format, by its own legend."""
+    maps = []
+    for panel in ElementTree.fromstring(printed).findall("{*}g"):
+        squares, legend = panel.findall("{*}g/{*}g")
+        colors = [key.get("fill") for key in legend.findall("{*}rect")]
+        meanings = [label.text for label in legend.findall("{*}text")]
+        marks = {"none:": "-", "unsupported: too few": "?", "unsupported: outside": "."}
+        bands, symbols = iter("12345"), {}
+        for color, meaning in zip(colors, meanings):
+            special = [mark for start, mark in marks.items() if meaning.startswith(start)]
+            assert color not in symbols, colors
+            symbols[color] = special[0] if special else next(bands)
+
+        grid = [[""] * columns for _ in range(rows)]
+        for path in squares:
+            for start, row, end in re.findall(r"M(\d+) (\d+)H(\d+)v1H\1z", path.get("d")):
+                for column in range(int(start), int(end)):
+                    grid[int(row)][column] += symbols[path.get("fill")]
+        maps.append(grid)
+    return maps
+
+
+def check_maps(maps, expected, columns, rows):
+    assert len(maps) == len(expected), maps
+    for grid, allowed in zip(maps, expected):
+        assert [len(row) for row in grid] == [columns] * rows, grid
+        for index, (symbol, symbols) in enumerate(zip(sum(grid, []), allowed)):
+            assert symbol in symbols, (index, symbols, grid)
+
+
 def check_refusal(result, explanation):
     assert result.returncode == 1 and result.stdout == "" and explanation in result.stderr, result
     seen[explanation] += 1
@@ -215,6 +277,10 @@ def compare(samples, given):
         f"Unsupported: {count['unsupported:outside_sampled_area']} outside the sampled area, "
         f"{count['unsupported:too_few_neighbors']} with too few samples nearby",
     ], result.stderr
+
+    text, svg = (run(samples, {**given, "format": form}).stdout for form in ("text", "svg"))
+    for maps in text_maps(text), svg_maps(svg, len(xs), len(ys)):
+        check_maps(maps, expected_maps(cells), len(xs), len(ys))
 
 
 def scattered(seed, rng):
