@@ -28,11 +28,7 @@ pub fn Area.around(points: [Point]) -> Area {
   (lower, upper) = (half_hull(eastward), half_hull(westward))
   prove every corner in lower { points.has(corner) }
   prove every corner in upper { points.has(corner) }
-  prove every corner in lower + upper { points.has(corner) }
-  prove supports(lower + [upper[0]], eastward, true)
-  prove supports(upper + [lower[0]], westward, false)
   proof halves_join(lower, upper, eastward)
-  prove every point in points { encloses(lower + upper, point) }
   Area { corners: lower + upper }
 }
 
@@ -60,8 +56,9 @@ fn half_hull(points: [Point]) -> List<Point> {
 
     spec done = points[..index]
     prove every other in done { rank(other, is_eastward) <= rank(point, is_eastward) }
-    proof if index > 0 { last_clears(done, point, is_eastward) }
     while chain.size >= 2 and turn(chain[chain.size - 2], chain[chain.size - 1], point) <= 0 {
+      // The chain has the earlier points on its left, and so does the edge that's about to be
+      // added, from its start onward.
       invariant if index == 0 {
         chain.size == 0
       } else {
@@ -75,11 +72,9 @@ fn half_hull(points: [Point]) -> List<Point> {
     }
 
     proof if index > 0 { may_push(chain, done, point, is_eastward) }
-    prove points[..index + 1] == done + [point]
     chain.push(point)
   }
 
-  prove chain == chain[..chain.size - 1] + [points[points.size - 1]]
   _ = chain.pop()
   chain
 }
@@ -98,7 +93,6 @@ pub fn Area.covers(self, point: Point) -> Bool {
 
   first = @corners.first() else return false
   if @corners.size < 3 {
-    proof side_symmetry(first, @corners[@corners.size - 1], point)
     return is_on_segment(first, @corners[@corners.size - 1], point)
   }
 
@@ -108,7 +102,6 @@ pub fn Area.covers(self, point: Point) -> Bool {
     if is_in_triangle(first, @corners[i - 1], @corners[i], point) { return true }
   }
 
-  proof side_symmetry(first, @corners[@corners.size - 1], point)
   false
 }
 

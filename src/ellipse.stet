@@ -50,12 +50,9 @@ pub fn Ellipse.compare(self, center: Point, a: Point, b: Point) -> Int {
   (ax, ay) = offset(center, a)
   (bx, by) = offset(center, b)
   prove excess
-      == @xx.value() * (ax * ax - bx * bx)
-        + @xy.value() * (ax * ay - bx * by)
-        + @yy.value() * (ay * ay - by * by) by {
-    unfold @remoteness(center, a)
-    unfold @remoteness(center, b)
-  }
+    == @xx.value() * (ax * ax - bx * bx)
+      + @xy.value() * (ax * ay - bx * by)
+      + @yy.value() * (ay * ay - by * by)
 
   @weigh(ax * ax - bx * bx, ax * ay - bx * by, ay * ay - by * by).sign()
 }

@@ -174,12 +174,20 @@ fn offer(
   }
 
   place = nearest.partition_point(other => comes_before(variogram, cell, other, candidate))
-  prove if can_rank {
-    place == 0 or outranks(ellipse, cell, nearest[place - 1].at, candidate.at)
+
+  // The binary search only tells of the two neighbors beside that place. The rest follow by order.
+  prove if can_rank and place > 0 {
+    outranks(ellipse, cell, nearest[place - 1].at, candidate.at)
+  } by {
+    prove floats_agree(variogram, cell, nearest[place - 1], candidate)
+    prove comes_before(variogram, cell, nearest[place - 1], candidate)
   }
 
-  prove if can_rank {
-    place == nearest.size or outranks(ellipse, cell, candidate.at, nearest[place].at)
+  prove if can_rank and place < nearest.size {
+    outranks(ellipse, cell, candidate.at, nearest[place].at)
+  } by {
+    prove floats_agree(variogram, cell, nearest[place], candidate)
+    prove not comes_before(variogram, cell, nearest[place], candidate)
   }
 
   prove if can_rank {

@@ -52,12 +52,6 @@ proof fn side_symmetry(a: Point, b: Point, c: Point) {
   claim side(a, b, c) == -side(a, c, b) and side(a, b, c) == -side(b, a, c)
 }
 
-proof fn tie_is_straight(a: Point, b: Point, c: Point, is_eastward: Bool) {
-  claim if rank(a, is_eastward) == rank(b, is_eastward) {
-    a == b and side(a, b, c) == 0 and side(a, c, b) == 0 and side(c, a, b) == 0
-  }
-}
-
 // Each fact below about four points is this one, with the signs of two of its terms known.
 proof fn ranks_balance(origin: Point, a: Point, b: Point, c: Point, is_eastward: Bool) {
   spec base = rank(origin, is_eastward)
@@ -102,7 +96,6 @@ proof fn left_turns_add_up(a: Point, b: Point, c: Point, d: Point, is_eastward: 
   ranks_balance(b, a, c, d, is_eastward)
   side_symmetry(a, b, c)
   side_symmetry(a, b, d)
-  tie_is_straight(b, c, a, is_eastward)
 }
 
 // The chain is convex, goes through some of the points in order from the first of them, and has
@@ -126,7 +119,6 @@ proof fn may_pop(chain: [Point], done: [Point], next: Point, is_eastward: Bool) 
   claim clears(done, chain[chain.size - 2], next, is_eastward)
 
   (a, b) = (chain[chain.size - 2], chain[chain.size - 1])
-  tie_is_straight(a, b, next, is_eastward)
   if a != b {
     prove every point in done {
       if rank(point, is_eastward) >= rank(a, is_eastward) { side(a, next, point) >= 0 }
@@ -144,7 +136,6 @@ proof fn may_push(chain: [Point], done: [Point], next: Point, is_eastward: Bool)
   claim supports(chain + [next], done + [next], is_eastward)
 
   top = chain.size - 1
-  prove rank(chain[top], is_eastward) <= rank(next, is_eastward)
   prove every point in done {
     if rank(point, is_eastward) < rank(chain[top], is_eastward) {
       side(chain[top], next, point) > 0 and side(point, chain[top], next) > 0
@@ -153,34 +144,12 @@ proof fn may_push(chain: [Point], done: [Point], next: Point, is_eastward: Bool)
     left_turn_loses_nothing(chain[top - 1], chain[top], next, point, is_eastward)
   }
 
-  prove every i in 0..top { side(chain[i], chain[top], next) > 0 } by {
-    tie_is_straight(chain[top - 1], chain[top], next, is_eastward)
-    prove done.has(chain[i])
-  }
+  prove every i in 0..top { side(chain[i], chain[top], next) > 0 }
 
   prove every j in 0..top {
     every i in 0..j { side(chain[i], chain[j], next) > 0 }
   } by {
     left_turns_add_up(chain[i], chain[j], chain[top], next, is_eastward)
-  }
-
-  tie_is_straight(next, next, chain[top], is_eastward)
-  prove is_convex(chain + [next])
-  prove is_in_order(chain + [next], is_eastward)
-  prove is_left_of(chain + [next], next)
-  prove every point in done { is_left_of(chain + [next], point) }
-}
-
-proof fn last_clears(done: [Point], next: Point, is_eastward: Bool) {
-  require done.size > 0, is_in_order(done, is_eastward)
-  claim clears(done, done[done.size - 1], next, is_eastward)
-
-  prove every point in done {
-    if rank(point, is_eastward) >= rank(done[done.size - 1], is_eastward) {
-      side(done[done.size - 1], next, point) >= 0
-    }
-  } by {
-    tie_is_straight(done[done.size - 1], point, next, is_eastward)
   }
 }
 
@@ -203,30 +172,6 @@ proof fn halves_join(lower: [Point], upper: [Point], points: [Point]) {
     supports(upper + [lower[0]], points.reversed(), false)
   claim fans_out(lower + upper)
   claim every point in points { encloses(lower + upper, point) }
-
-  corners = lower + upper
-  (below, above) = (lower + [upper[0]], upper + [lower[0]])
-  prove every i in 2..corners.size { side(corners[0], corners[i - 1], corners[i]) > 0 } by {
-    if i <= lower.size {
-      prove side(below[0], below[i - 1], below[i]) > 0
-    } else {
-      prove side(above[i - 1 - lower.size], above[i - lower.size], above[upper.size]) > 0
-      side_symmetry(corners[0], corners[i - 1], corners[i])
-    }
-  }
-
-  prove every point in points { encloses(corners, point) } by {
-    prove points.reversed().has(point)
-    prove is_left_of(below, point) and is_left_of(above, point)
-    prove side(above[upper.size - 1], above[upper.size], point) >= 0
-    prove every i in 1..corners.size { side(corners[i - 1], corners[i], point) >= 0 } by {
-      if i <= lower.size {
-        prove side(below[i - 1], below[i], point) >= 0
-      } else {
-        prove side(above[i - 1 - lower.size], above[i - lower.size], point) >= 0
-      }
-    }
-  }
 }
 
 proof fn some_sample_leads(samples: [Point], point: Point, east: Int, north: Int) {
@@ -234,21 +179,11 @@ proof fn some_sample_leads(samples: [Point], point: Point, east: Int, north: Int
   claim any sample in samples { lead(sample, point, east, north) >= 0 }
 }
 
-proof fn lead_across_edge(a: Point, b: Point, sample: Point, point: Point) {
-  claim lead(sample, point, b.y.units - a.y.units, a.x.units - b.x.units)
-    == side(a, b, point) - side(a, b, sample)
-}
-
 proof fn stays_left(samples: [Point], point: Point, a: Point, b: Point) {
   require surround(samples, point), every sample in samples { side(a, b, sample) >= 0 }
   claim side(a, b, point) >= 0
 
   some_sample_leads(samples, point, b.y.units - a.y.units, a.x.units - b.x.units)
-  prove every sample in samples {
-    lead(sample, point, b.y.units - a.y.units, a.x.units - b.x.units) <= side(a, b, point)
-  } by {
-    lead_across_edge(a, b, sample, point)
-  }
 }
 
 // Edges that enclose the samples also enclose each point that they surround.
