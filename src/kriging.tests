@@ -97,3 +97,28 @@ test "a model that passes for the samples is refused if a cell's variance is neg
   model = Model(survey_of(others.map(sample => (sample.at, 1.0))), Variogram(isotropic(:linear)))
   expect predict_from_all(model, gap) fails NegativeVariance { shape: :linear, .. }
 }
+
+test "a variance that's barely negative refuses the model, and isn't given as zero" {
+  gap = point(213, 213)
+  others = lattice(6, 71).samples.filter(sample => sample.at != gap)
+  survey = survey_of(others.map(sample => (sample.at, 1.0)))
+
+  // A nugget mends this model, so this closes in on the least one that's accepted.
+  var too_small = 0.0, enough = 5.0
+  for _ in 0..45 {
+    nugget = (too_small + enough) / 2.0
+    model = Model(survey, Variogram(Parameters { ..isotropic(:linear), nugget }))
+    near = all_neighbors(model, gap)
+    variance = squared_error(model.variogram, near, gap, solve(model.variogram, near, gap).weights)
+    _ = predict(model.variogram, near, gap) catch NegativeVariance { .. } {
+      expect variance < 0.0
+      too_small = nugget
+      continue
+    }
+
+    expect variance > -1e-9
+    enough = nugget
+  }
+
+  expect 0.0 < too_small and enough < 5.0
+}

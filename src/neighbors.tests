@@ -180,3 +180,10 @@ test "a sample on the search's edge is nearby, and one just beyond it isn't" (
     }
   }
 }
+
+test "the allowance beyond the search's edge is a trillionth of the squared radius" {
+  model = model_of([origin], 100, 100, 0.0)
+  search = Search { radius: 100, fewest: 1, most: 1 }
+  expect is_nearby(model, search, origin, Point { x: 100, y: 0.0001 })
+  expect not is_nearby(model, search, origin, Point { x: 100, y: 0.000101 })
+}
