@@ -26,7 +26,7 @@ None.
 - A model is also refused if its matrix is nearly singular, with an eigenvalue of at most a billionth of the sill. The matrix is that of all the samples, whatever `--bounds` says.
 - A negative variance at any cell refuses the whole model, and not only that cell.
 - A cell centered exactly on a sample gets that reading and a variance of zero, even with a nugget, provided that it has enough neighbors.
-- A sample on the search ellipse's edge is nearby.
+- A sample on the search ellipse's edge is nearby, however narrow the ellipse. So is one that's beyond it by up to a trillionth of the squared radius.
 - Cells are centered on multiples of `--cell`, and listed from west to east, with the northern row first.
 - A grid of more than 25 million cells is refused. The spec gives no limit, but the plan is held in memory, and a slip in `--cell` would otherwise use it all.
 - A map on which every cell is unsupported is still written, with a warning and exit code 0.

@@ -37,11 +37,16 @@ On four cores, 2,000 samples and a million cells take about 5 seconds. Checking 
 
 **Proved**
 - Samples are rejected just when two at one location disagree, and the rejection holds every such sample and no other. Otherwise each location is kept once, with a reading that you gave for it. Reading the file and wording the message are only tested.
-- A cell outside the samples' convex hull never gets an estimate. That every cell inside it is recognized is only tested.
-- A cell never gets an estimate with fewer than `--min-neighbors` nearby samples. Measuring which are nearby, and choosing the nearest, are only tested.
+- The grid's cells are centered on multiples of `--cell`, and just cover the bounds.
+- Every cell of a plan is judged at its own center. It's marked as outside just when that's outside the samples' convex hull, and as having too few neighbors just when it's inside with fewer than `--min-neighbors` nearby samples. Every other cell has the estimate that kriging gives from its neighbors, and if kriging refuses one there's no plan. Measuring which samples are nearby, and kriging's arithmetic, are only tested.
+- A cell's neighbors are nearby samples, each used once and with its own reading. There are `--max-neighbors` of them, or all the nearby ones if that's fewer.
+- They're the nearest, with ties west first and then south, **provided that** rounding stays within the margin at which the search turns from floats to whole numbers. That margin is only tested. With equal ranges, nearness is the ordinary distance at any azimuth. That it has the variogram's proportions otherwise is only tested.
 - A shortfall is the target less the estimate where that's positive, and otherwise zero.
 - The shade that's chosen for a cell shows it as unsupported just when it is, and as having enough just when its estimate meets the target. Drawing the shades is only tested.
-- The result isn't written until the whole plan has been made without a refusal.
+- The result isn't written until the whole plan has been made without a refusal, and it's that plan that is written. The CSV's rows are made one for each cell, in order, each from that cell and its own center. Reading the options, and the text of a row, are only tested.
+- `--out` is only saved to once it has been found not to be the samples file.
+
+Nothing proves that a run ends without a panic.
 
 **Checked on every run**
 - The covariance matrix of all the samples is positive definite. The check itself is tested.
@@ -49,8 +54,8 @@ On four cores, 2,000 samples and a million cells take about 5 seconds. Checking 
 
 **Only tested**
 - The weights sum to one and minimize the expected squared error, and the variance is that error.
-- The built program's CSV matches an independent textbook version (test/reference.py), on random surveys with every shape and with anisotropy.
-- A cell's samples are chosen nearest first, with ties broken as above, whatever the order of the rows. The tests draw lattices of every size, and near ties at any azimuth (test/near_ties.py).
-- With equal ranges, the azimuth changes nothing.
-- The grid's layout, passing each cell's center to the proved decision, and all three output formats.
-- A kill, a power cut or a failing disk leaves the old saved result or the new one, and `--out` can't overwrite the samples.
+- The built program matches an independent textbook version (test/reference.py) in every row of the CSV, every cell of the text and SVG maps, and in what it refuses. The 480 random surveys have every shape, anisotropy and equal ranges, lattices, bounds, repeated and disputed samples, and models on both sides of the margin.
+- A sample on the search's edge is nearby and one just beyond it isn't, at any proportions. The test turns the ellipse by quarter turns.
+- Rounding stays well within the search's margin, at any azimuth and proportions. The order of a cell's samples is also tested as a whole, on lattices of every size, and on near ties at any azimuth (test/near_ties.py).
+- The order of the rows changes nothing, and nor does the azimuth if the ranges are equal.
+- A kill, a power cut or a failing disk leaves the old saved result or the new one.
