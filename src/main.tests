@@ -286,3 +286,12 @@ test "samples on the edge of a very narrow search are nearby" with scenarios {
   options = "--range 50000 --minor-range 5 --azimuth {each(90, 270)} --cell 1 --bounds 0,0,0,0"
   with_tool(() => expect cells_for(rows, options) == "0,0,estimated,10,625,140\n")
 }
+
+test "a field with the same estimate everywhere is drawn in one shade" with scenarios {
+  rows = "A,-1,-1,195\nB,41,-1,169\nC,-1,41,129\nD,41,41,122\nE,19,19,189\nF,8,31,119\n"
+  with_tool(() => {
+    write_file("in", "name,x,y,value\n{rows}")
+    expect run_command("in {settings} --radius 100 --format text").stdout
+      .contains("Estimate\n{"1 1 1 1 1\n".repeat(5)}\n  1  153.8\n  ?")
+  })
+}
