@@ -1,0 +1,38 @@
+import random
+import ./fixtures { isotropic, point, survey_of }
+import ./geometry { Point }
+import ./grid { Bounds, Grid }
+import ./model { Model }
+import ./neighbors { Search }
+import ./variogram { Parameters, Shape, Variogram }
+
+// The cells are centered on (0, 10), (10, 10), (0, 0) and (10, 0), and each uses every sample.
+fn four_cells(readings: [(Point, F64)], shape: Shape = :spherical) -> Plan {
+  model = Model(survey_of(readings), Variogram(Parameters { ..isotropic(shape), nugget: 1.0 }))
+  grid = Grid.covering(Bounds.around([point(0, 0), point(10, 10)]), 10)
+  Plan(model, Search { radius: 999, fewest: 1, most: 99 }, grid, 25.0)
+}
+
+test "cells that mirror each other have one shade, in every map" (seed: u32, shape: Shape) {
+  var rng = random.new(seed), readings = List<(Point, F64)>()
+  unit = F64(10).powi(rng.between(-9, 9))
+  for place in rng.sample(List.filled_by(900, n => n), rng.between(1, 4)) {
+    (x, y, reading) = (1 + place % 30, 1 + place / 30, unit * (1.0 + rng.float()))
+    for (east, north) in [(x, y), (-x, y), (x, -y), (-x, -y)] {
+      readings.push((point(5 + east, 5 + north), reading))
+    }
+  }
+
+  plan = four_cells(readings, shape)
+  layer = Layer(plan, each(Quantity.all))
+  for cell in plan.cells {
+    expect layer.shade(plan, cell) == layer.shade(plan, plan.cells[0])
+  }
+}
+
+test "a difference of two billionths still spans the bands, in any unit" {
+  low = F64(10).powi(each(-9..=9))
+  plan = four_cells([(point(0, 0), low), (point(10, 0), low * 1.000000002)])
+  layer = Layer(plan, :estimate)
+  expect plan.cells[2..].map(cell => layer.shade(plan, cell)) == [:band(0), :band(4)]
+}
