@@ -11,6 +11,9 @@ pub table Quantity | title: Str {
 
 pub const band_count = 5
 
+// A map whose values differ by less than this share has one band, or it would be a map of rounding.
+const least_spread = 1e-9
+
 pub type Band = Int where 0 <= it < band_count
 pub type Shade = band(Band) | enough | unsupported(Reason)
 
@@ -25,6 +28,7 @@ pub fn Layer.new(plan: Plan, quantity: Quantity) -> Layer {
     (low, high) = (min(low, value), max(high, value))
   }
 
+  if low < high and high - low < least_spread * high.abs() { high = low }
   Layer { quantity, low, high }
 }
 
