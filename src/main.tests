@@ -295,3 +295,23 @@ test "a field with the same estimate everywhere is drawn in one shade" with scen
       .contains("Estimate\n{"1 1 1 1 1\n".repeat(5)}\n  1  153.8\n  ?")
   })
 }
+
+test "a cell that's exactly at the target isn't short of it" with scenarios {
+  model = "--shape spherical --sill 100 --nugget 10 --range 110"
+  with_tool(() => {
+    write_file("in", "name,x,y,value\nA,0,0,0.6\nB,0,50,0.3\nC,50,0,1.3\nD,50,50,1.0\n")
+    result = run_command("in {model} --cell 25 --bounds 25,25,25,25 --target 0.8")
+    expect result.stdout.ends_with("\n25,25,estimated,0.8,49.0172,0\n")
+    expect result.stderr.ends_with("Short of the target of 0.8: 0\n")
+  })
+}
+
+test "an estimate of exactly zero isn't reported as below zero" with scenarios {
+  with_tool(() => {
+    // Along a line, the linear shape gives no weight to C between A and B.
+    write_file("in", "name,x,y,value\nA,0,0,0\nB,20,0,0\nC,30,0,90\n")
+    result = run_command("in --shape linear --sill 9 --range 99 --cell 1 --target 0")
+    expect result.stderr.ends_with("Short of the target of 0: 0\n")
+    expect result.stdout.count(",estimated,0,") == 21
+  })
+}
