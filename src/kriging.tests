@@ -122,3 +122,31 @@ test "a variance that's barely negative refuses the model, and isn't given as ze
 
   expect 0.0 < too_small and enough < 5.0
 }
+
+type Digits = Int where 0 <= it <= 9999
+type Exponent = Int where -8 <= it <= 6
+
+// Reads a number as it would be read from the file or from --target.
+fn written(digits: Int, exponent: Int) -> F64 {
+  "{digits}e{exponent}".to_float() else panic("it's a number")
+}
+
+test "an estimate that's a short decimal is the very number that a user would write" (
+  digits: [Digits; 4],
+  exponent: Exponent,
+  shape: Shape,
+) {
+  readings = digits.map(reading => written(reading, exponent))
+
+  // The middle of a rectangle gets the mean of its corners.
+  corners = survey_of(List.filled_by(4, i => (point(i % 2 * 30, i / 2 * 20), readings[i])))
+  expect predict_from_all(Model(corners, Variogram(isotropic(shape))), point(15, 10)).estimate
+    == written(25 * (digits[0] + digits[1] + digits[2] + digits[3]), exponent - 2)
+
+  // Along a row, the linear shape interpolates between the two samples beside the cell.
+  row = survey_of(List.filled_by(4, i => (point(i * 10, 0), readings[i])))
+  for x in 0..=10 {
+    expect predict_from_all(Model(row, Variogram(isotropic(:linear))), point(x, 0)).estimate
+      == written((10 - x) * digits[0] + x * digits[1], exponent - 1)
+  }
+}
