@@ -18,6 +18,7 @@ None.
 - Samples that disagree stop the run, and aren't just left out.
 - The sampled area is the convex hull of the samples, with its edge. A bay in an L-shaped vineyard is inside it, so there only the rule about nearby samples withholds an estimate.
 - Weights can be negative, so an estimate can be below zero. It and its shortfall are reported as they are, with a warning.
+- An estimate is rounded at the eleventh digit of its largest reading, so that a cell that's exactly at the target isn't short of it. Readings below 1e-12 get no such rounding, and a nearly singular model can be off by more.
 - Sample positions are rounded to six decimal places, and two that then match are one location. Distances in options may have at most six places.
 - Readings at one location agree only if they're the same number. They then count as one sample.
 - Coordinates are within a billion of zero, and readings from 0 to 1e15. A blank, negative or non-numeric reading, such as `-9999` or `<0.5`, stops the run with its line number.

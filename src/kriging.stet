@@ -19,6 +19,12 @@ data Solution { weights: List<F64>, error: F64 }
 // How far below 0 rounding can take an error of 0, for weights of ordinary size.
 const rounding_allowance = 1e-12
 
+// An estimate is kept to this many digits of its largest reading.
+const estimate_digits = 11
+
+// 1e22 is the last power of ten that a float holds exactly.
+const max_places = 22
+
 // The neighbors have to come from a `Model` with this variogram.
 pub fn predict(variogram: Variogram, neighbors: [Neighbor], cell: Point) -> Prediction {
   require neighbors.size > 0
@@ -33,19 +39,29 @@ pub fn predict(variogram: Variogram, neighbors: [Neighbor], cell: Point) -> Pred
     fail NegativeVariance { shape: variogram.parameters.shape, cell }
   }
 
-  // Averaging the differences from one reading gives the same estimate, as the weights sum to one.
-  // But equal readings then give exactly that reading, so rounding can't leave them under a target.
-  estimate = nearest.reading + math.sum_of_pairs(
-    weights,
-    neighbors,
-    (weight, other) => weight * (other.reading - nearest.reading),
-  )
+  estimate = weighted_average(weights, neighbors.map(neighbor => F64(neighbor.reading)))
   variance = error * variogram.parameters.sill
   if not estimate.is_finite() or not variance.is_finite() {
     panic("the model's margin keeps the weights finite")
   }
 
   Prediction { estimate, variance: if variance > 0.0 { variance } else { 0.0 } }
+}
+
+// Drops the last digits, which are only rounding error. Otherwise an average that's right on the
+// target, or on zero, could come out just below it.
+fn weighted_average(weights: [F64], readings: [F64]) -> F64 {
+  // Averaging the differences from one reading gives the same result, as the weights sum to one.
+  // But equal readings then give exactly that reading, however many digits it has.
+  first = readings[0]
+  change = math.sum_of_pairs(weights, readings, (weight, reading) => weight * (reading - first))
+  if change == 0.0 { return first }
+
+  largest = readings.max() else panic("there's a first reading")
+  places = estimate_digits - 1 - (largest.log10().floor().to_int() else panic("they aren't all 0"))
+  if places > max_places { return first + change }
+  scale = F64(10).powi(max(places, 0))
+  ((first + change) * scale).round() / scale
 }
 
 // With C for the neighbors' correlations and c for theirs with the cell, the best weights w satisfy

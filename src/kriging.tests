@@ -80,9 +80,10 @@ test "a pure nugget gives the plain mean, and a sample's own location gives its 
 }
 
 test "equal readings give exactly that reading" {
-  survey = survey_of(lattice(4, 13).samples.map(sample => (sample.at, 25.1)))
+  reading = each(25.1, 0.0, 1.0 / 3.0)
+  survey = survey_of(lattice(4, 13).samples.map(sample => (sample.at, reading)))
   model = Model(survey, Variogram(isotropic(:exponential)))
-  expect predict_from_all(model, point(each(0..39), 5)).estimate == 25.1
+  expect predict_from_all(model, point(each(0..39), 5)).estimate == reading
 }
 
 test "rounding right beside a sample isn't taken for a bad model" {
@@ -149,4 +150,11 @@ test "an estimate that's a short decimal is the very number that a user would wr
     expect predict_from_all(Model(row, Variogram(isotropic(:linear))), point(x, 0)).estimate
       == written((10 - x) * digits[0] + x * digits[1], exponent - 1)
   }
+}
+
+test "an estimate keeps ten digits, in any unit" {
+  unit = written(1, each(-300..=15))
+  survey = survey_of([(point(0, 0), 0.0), (point(30, 0), unit)])
+  estimate = predict_from_all(Model(survey, Variogram(isotropic(:linear))), point(10, 0)).estimate
+  expect (estimate / unit).is_near(1.0 / 3.0, 5e-11)
 }
