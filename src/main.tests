@@ -315,3 +315,11 @@ test "an estimate of exactly zero isn't reported as below zero" with scenarios {
     expect result.stdout.count(",estimated,0,") == 21
   })
 }
+
+test "a legend tells apart the bands of large readings that vary little" with scenarios {
+  with_tool(() => {
+    write_file("in", "name,x,y,value\nA,0,0,12000\nB,20,0,12020\nC,0,20,12010\n")
+    expect run_command("in {settings} --format text").stdout
+      .contains("  1  12000 to 12004\n  2  12004 to 12008\n  3  12008 to 12012\n")
+  })
+}
