@@ -36,3 +36,20 @@ test "a difference of two billionths still spans the bands, in any unit" {
   layer = Layer(plan, :estimate)
   expect plan.cells[2..].map(cell => layer.shade(plan, cell)) == [:band(0), :band(4)]
 }
+
+test "a legend gives each edge to within a twentieth of a band" (seed: u32) {
+  var rng = random.new(seed)
+  low = F64(10).pow(20.0 * rng.float() - 10.0)
+  high = low * (1.0 + F64(10).pow(10.0 * rng.float() - 8.9))
+  width = (high - low) / 5.0
+  plan = four_cells([(point(0, 0), low), (point(10, 0), high)])
+  legend = Layer(plan, :estimate).legend(plan)
+  for band in 0..5 {
+    (shade, meaning) = legend[band]
+    [some(from), some(to)] =
+      meaning.split_text(" to ").map(edge => edge.to_float()) else panic("a band has two edges")
+    expect shade == :band(band)
+    expect from.is_near(low + width * F64(band), width / 20.0)
+    expect to.is_near(low + width * F64(band + 1), width / 20.0)
+  }
+}
