@@ -14,6 +14,8 @@ pub const band_count = 5
 // A map whose values differ by less than this share has one band, or it would be a map of rounding.
 const least_spread = 1e-9
 
+const legend_digits = 4
+
 pub type Band = Int where 0 <= it < band_count
 pub type Shade = band(Band) | enough | unsupported(Reason)
 
@@ -77,7 +79,7 @@ pub fn Layer.legend(self, plan: Plan) -> List<(Shade, Text)> {
       entries.push((:band(band), "{@edge(band)} to {@edge(band + 1)}"))
     }
   } else if @low == @high and @quantity != :shortfall {
-    entries.push((:band(0), @edge(0)))
+    entries.push((:band(0), format_amount(@low, legend_digits)))
   }
 
   entries.push((:unsupported(:too_few_neighbors), "unsupported: too few samples nearby"))
@@ -85,6 +87,9 @@ pub fn Layer.legend(self, plan: Plan) -> List<(Shade, Text)> {
   entries
 }
 
+// An edge gets extra digits until its last is worth at most a tenth of a band.
 fn Layer.edge(self, index: Int) -> Text {
-  format_amount(@low + (@high - @low) * F64(index) / F64(band_count), 4)
+  width = (@high - @low) / F64(band_count)
+  digits = max(@low.abs(), @high.abs()).log10().floor() - width.log10().floor() + 2.0
+  format_amount(@low + width * F64(index), digits.to_int_clamped(legend_digits, 17))
 }
