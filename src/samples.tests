@@ -34,3 +34,12 @@ test "a damaged file is read or refused, without a panic" (position: u8, new_byt
   if new_byte is some(byte) { input[index] = byte } else { input.truncate(index) }
   expect not problem(input.utf8_lossy()).is_empty()
 }
+
+test "other columns may share a name" {
+  expect problem("name,x,y,value,unit,P,Unit\nA,0,0,10,ppm,1,ppm\n") == "none"
+}
+
+test "an empty row is skipped above the headings, and at any length" {
+  text = each(",,,\nname,x,y,value\nA,0,0,1\n", "name,x,y,value\nA,0,0,1\n \n")
+  expect problem(text) == "none"
+}
