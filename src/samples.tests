@@ -1,3 +1,5 @@
+import random
+
 fn problem(text: Str) -> Text {
   _ = parse(text, "value") catch error { return error.message() }
   "none"
@@ -42,4 +44,28 @@ test "other columns may share a name" {
 test "an empty row is skipped above the headings, and at any length" {
   text = each(",,,\nname,x,y,value\nA,0,0,1\n", "name,x,y,value\nA,0,0,1\n \n")
   expect problem(text) == "none"
+}
+
+test "other columns and empty rows change no sample, wherever they are" (seed: u32) {
+  var rng = random.new(seed)
+  var rows: List<List<Text>> = [
+    ["name", "x", "y", "value"],
+    ["A", "1", "2", "3"],
+    ["B", "4", "5", "6"],
+  ]
+  others: List<Text> = ["", " ", "unit", "Unit", "7", "x2", "\"x,y\""]
+  for _ in 0..rng.below(5) {
+    column = rng.between(0, rows[0].size)
+    for edit row in rows { row.insert(column, others[rng.below(others.size)]) }
+  }
+
+  for _ in 0..rng.below(4) {
+    empty = List.filled_by(rng.between(1, 9), _ => " ".repeat(rng.below(2)))
+    rows.insert(rng.between(0, rows.size), empty)
+  }
+
+  samples = parse(rows.map(row => row.join(",")).join("\n"), "value")
+  expect samples.map(sample => "{sample.name} {sample.at} {sample.reading}")
+    == ["A (1, 2) 3", "B (4, 5) 6"]
+  for sample in samples { expect rows[sample.line - 1].has(sample.name) }
 }
