@@ -47,34 +47,54 @@ pub fn parse(text: Str, nutrient: Str) -> List<Sample> {
 fn column_key(heading: Str) -> Text { heading.trim().lower_ascii() }
 
 fn parse_rows(text: Str, nutrient: Str) -> List<Sample> {
-  var reader = csv.named_reader(text, ',')
-  reader.rename_columns(heading => column_key(heading))
-  for column in ["name", "x", "y", nutrient] {
-    if not reader.names.any(name => name == column) { fail BadFile.missing_column(column) }
+  // A named reader would refuse a heading that's repeated, even on a column that's ignored.
+  var reader = csv.reader(text, ',')
+  if not next_filled_row(edit reader) { fail BadFile.missing_column("name") }
+  columns = reader.row.map(heading => column_key(heading))
+  for needed in ["name", "x", "y", nutrient] {
+    match columns.count(column => column == needed) {
+      0 => fail BadFile.missing_column(needed)
+      1 => {}
+      else => fail csv.ParseError { line: reader.line, kind: :duplicate_column }
+    }
   }
 
   var samples = List<Sample>()
-  while reader.next() {
-    // A spreadsheet exports an empty row as a line of commas.
-    if reader.row.all(value => value.is_blank()) { continue }
-    samples.push(parse_row(reader, nutrient))
+  while next_filled_row(edit reader) {
+    if reader.row.size != columns.size {
+      fail csv.ParseError { line: reader.line, kind: :wrong_cell_count }
+    }
+
+    samples.push(parse_row(Row { line: reader.line, columns, cells: reader.row }, nutrient))
   }
 
   samples
 }
 
-fn parse_row(reader: csv.Reader, nutrient: Str) -> Sample {
-  line = reader.line
-  name = field(reader, "name")
-  if name.is_empty() { fail BadFile.no_name(line) }
-  x = parse_coordinate(field(reader, "x")) else fail BadFile.bad_coordinate(line, "x")
-  y = parse_coordinate(field(reader, "y")) else fail BadFile.bad_coordinate(line, "y")
-  reading = parse_amount(field(reader, nutrient)) else fail BadFile.bad_reading(line, nutrient)
-  Sample { name, line, at: Point { x, y }, reading }
+// A spreadsheet exports an empty row as a line of commas.
+fn next_filled_row(edit reader: csv.Reader) -> Bool {
+  while reader.next() {
+    if not reader.row.all(cell => cell.is_blank()) { return true }
+  }
+
+  false
 }
 
-fn field(reader: csv.Reader, column: Str) -> Text {
-  (reader.get(column) else panic("the header has been checked")).trim()
+data Row { line: Int, columns: [Text], cells: [Text] }
+
+fn Row.field(self, column: Str) -> Text {
+  index = @columns.find_where(name => name == column) else panic("the header has been checked")
+  @cells[index].trim()
+}
+
+fn parse_row(row: Row, nutrient: Str) -> Sample {
+  line = row.line
+  name = row.field("name")
+  if name.is_empty() { fail BadFile.no_name(line) }
+  x = parse_coordinate(row.field("x")) else fail BadFile.bad_coordinate(line, "x")
+  y = parse_coordinate(row.field("y")) else fail BadFile.bad_coordinate(line, "y")
+  reading = parse_amount(row.field(nutrient)) else fail BadFile.bad_reading(line, nutrient)
+  Sample { name, line, at: Point { x, y }, reading }
 }
 
 fn parse_amount(text: Str) -> Amount? { Amount.of(try text.to_float()) }

@@ -30,6 +30,13 @@ test "says what's wrong with a file, and where" {
   expect parse("name,x,X,y,value\n", "value") fails :not_csv(_)
 }
 
+test "a column that's needed can't be repeated, and a row can't be short or long" {
+  expect problem("name,x,y,value,{each("Name", "x", " y", "VALUE")}\nA,0,0,1,2\n")
+    == "line 1: two columns have the same name"
+  expect problem("name,x,y,value,notes\n{each("A", "A,0,0,1", "A,0,0,1,5,wet")}\n")
+    == "line 2: a row has a different number of cells than the header"
+}
+
 test "a damaged file is read or refused, without a panic" (position: u8, new_byte: u8?) {
   var input = copy "name,x,y,value\n\"A\",1.5,-2,3e1\r\nB,4,5,6\n".bytes
   index = Int(position) % input.size
