@@ -26,3 +26,13 @@ test "positions are the same if they match to six places" {
   expect survey_of("A,0.3,0,1\nB,0.30000000000000004,0,2\n") fails Disagreement { .. }
   expect survey_of("A,0.3,0,1\nB,0.300001,0,2\n").samples.size == 2
 }
+
+test "a name can't hide the others from a terminal, or break their line" {
+  _ = survey_of("A\u{1b}[8m,0,0,10\n\"Row 2\ntop\",0,0,11\n") catch Disagreement(disagreement) {
+    expect disagreement.message().lines()[1]
+      == "  at (0, 0): A\u{fffd}[8m (line 2) reads 10, Row 2\u{fffd}top (line 3) reads 11"
+    return
+  }
+
+  panic("the samples were accepted")
+}
