@@ -22,7 +22,7 @@ None.
 - Sample positions are rounded to six decimal places, and two that then match are one location. Distances in options may have at most six places.
 - Readings at one location agree only if they're the same number. They then count as one sample.
 - Coordinates are within a billion of zero, and readings from 0 to 1e15. A blank, negative or non-numeric reading, such as `-9999` or `<0.5`, stops the run with its line number.
-- Every sample needs a name. Names may repeat, since messages also give the line.
+- Every sample needs a name. Names may repeat, since messages also give the line. A line break or other control character in a name is shown as �.
 - Column names ignore ASCII case and surrounding spaces. Other columns, whatever their names, and empty rows, wherever they are, are skipped. A column that's needed can't be repeated, and every other row needs a cell for each heading.
 - A model is also refused if its matrix is nearly singular, with an eigenvalue of at most a billionth of the sill. The matrix is that of all the samples, whatever `--bounds` says.
 - A negative variance at any cell refuses the whole model, and not only that cell.

@@ -1,5 +1,6 @@
 // Reads soil samples from a CSV file.
 import csv
+import printf
 import ./geometry { Point, parse_coordinate }
 
 // An amount of a nutrient, in the lab's own unit. The top keeps sums far from overflowing.
@@ -9,7 +10,7 @@ pub type Amount = F64 where 0.0 <= it <= 1e15, "has to be from 0 to 1e15"
 pub data Sample { name: Text, line: Int, at: Point, reading: Amount }
 
 pub Sample is Shown {
-  fn text(self) -> Text { "{@name} (line {@line})" }
+  fn text(self) -> Text { "{printf.replace_control_chars(@name)} (line {@line})" }
 }
 
 pub type BadFile =
