@@ -29,6 +29,9 @@ ln -s samples.csv link.csv
 expect_exit 2 "$PROGRAM" samples.csv $settings --out link.csv
 expect_text err 'would overwrite the samples'
 
+cat samples.csv | expect_exit 2 "$PROGRAM" /dev/stdin $settings --out samples.csv
+expect_text samples.csv 'A,0,0,10'
+
 echo 'D,0,0,11' >> samples.csv
 expect_exit 1 "$PROGRAM" samples.csv $settings
 expect_text err 'A (line 2) reads 10, D (line 5) reads 11'
