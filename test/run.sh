@@ -29,8 +29,28 @@ ln -s samples.csv link.csv
 expect_exit 2 "$PROGRAM" samples.csv $settings --out link.csv
 expect_text err 'would overwrite the samples'
 
-cat samples.csv | expect_exit 2 "$PROGRAM" /dev/stdin $settings --out samples.csv
-expect_text samples.csv 'A,0,0,10'
+# Whichever way the samples come in, and whatever name --out has for them, they're kept.
+by_name() { "$PROGRAM" samples.csv "$@"; }
+by_redirect() { "$PROGRAM" /dev/stdin "$@" < samples.csv; }
+by_copy() { "$PROGRAM" copy.csv "$@"; }
+by_pipe() { cat samples.csv | "$PROGRAM" /dev/stdin "$@"; }
+
+cp samples.csv copy.csv
+ln samples.csv hard.csv
+for run in by_name by_redirect by_copy by_pipe; do
+  for name in samples.csv link.csv hard.csv; do
+    expect_exit 2 $run $settings --out $name
+    expect_text err 'would overwrite the samples'
+    cmp $name copy.csv
+  done
+
+  # Any other file is still replaced, even one of the same size.
+  tr a-z A-Z < samples.csv > other.csv
+  expect_exit 0 $run $settings --out other.csv
+  cmp other.csv plan.csv
+  expect_exit 0 $run $settings --out /dev/stdout
+  cmp out plan.csv
+done
 
 echo 'D,0,0,11' >> samples.csv
 expect_exit 1 "$PROGRAM" samples.csv $settings
