@@ -30,5 +30,6 @@ None.
 - A sample on the search ellipse's edge is nearby, however narrow the ellipse. So is one that's beyond it by up to a trillionth of the squared radius.
 - Cells are centered on multiples of `--cell`, and listed from west to east, with the northern row first.
 - A grid of more than 25 million cells is refused. The spec gives no limit, but the plan is held in memory, and a slip in `--cell` would otherwise use it all.
+- `--out` is refused if it has just the same text as the samples, even if it's a copy, since they may have come from it through a pipe.
 - A map on which every cell is unsupported is still written, with a warning and exit code 0.
 - The CSV's amounts have six significant digits. A map's five bands divide its own range of values equally, so compare two maps by their legends. If its values differ by less than a billionth of their size, it has one band.

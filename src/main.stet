@@ -50,7 +50,17 @@ fn make_plan(options: Options, given: [Sample]) -> Plan {
 
 fn read_samples(input: Path, output: Path?) -> Text {
   if output is some(path) and io.is_same_file(input, path) { fail OutputIsInput {} }
-  io.read_text(input)
+  text = io.read_text(input)
+
+  // A pipe doesn't say which file it came from.
+  if output is some(path) and file_holds(path, text) { fail OutputIsInput {} }
+  text
+}
+
+// Looks before it reads, since the path may be a terminal, a pipe or a very large map.
+fn file_holds(path: Path, text: Str) -> Bool {
+  stat = io.stat(path) else return false
+  stat.kind == :file and stat.size == text.size and io.read(path) == text.bytes
 }
 
 fn write<E>(planned: Plan, format: Format, add: fn([u8]) fails E) {
