@@ -27,6 +27,12 @@ pub fn Bounds.around(points: [Point]) -> Bounds {
     result.west <= point.x <= result.east and result.south <= point.y <= result.north
   }
 
+  // It's no larger than it has to be.
+  claim any point in points { point.x == result.west }
+  claim any point in points { point.x == result.east }
+  claim any point in points { point.y == result.south }
+  claim any point in points { point.y == result.north }
+
   var west = points[0].x, south = points[0].y, east = points[0].x, north = points[0].y
   for point in points {
     (west, east) = (min(west, point.x), max(east, point.x))
@@ -62,6 +68,15 @@ pub fn Grid.covering(bounds: Bounds, cell_size: Distance) -> Grid {
   }
 
   claim if succeeds { result.fits(bounds) }
+
+  // It's only refused for too many cells, and they aren't overcounted: all but the outermost
+  // columns and rows lie within the bounds.
+  claim if fails TooManyCells(size) {
+    size.columns * size.rows > max_cells
+      and size.columns >= 1
+      and (size.columns - 2) * cell_size.units < bounds.east.units - bounds.west.units
+      and (size.rows - 2) * cell_size.units < bounds.north.units - bounds.south.units
+  }
 
   west = nearest_multiple(bounds.west, cell_size)
   north = nearest_multiple(bounds.north, cell_size)
