@@ -1,7 +1,10 @@
 # Notes
 
 ## Open questions about the spec
-None.
+1. Should a cell of the samples file be allowed to span lines? It is now, as CSV allows. So if a lone `"` is typed as a ditto mark in the notes of two rows, every row after the first, up to the second, is read as part of one note. Those samples are dropped without a warning, even one that disagrees. Refusing such cells would stop that, but would also refuse a spreadsheet's wrapped notes.
+2. Should `--out` refuse any file that looks like samples? It now refuses the file that was read, and one with the same text. So rule 6 doesn't hold for samples that are changed on their way through a pipe, as in `grep -v B7 s.csv | krige /dev/stdin --out s.csv`. Nor is a shell's `>> s.csv` noticed.
+3. Should an estimate far above every reading bring a warning, as one below zero does? A gaussian shape with no nugget can pass the check, and give 1,153 with a variance of 0.003 from readings of 100 to 200. That's kriging's answer, and the cell is shown as having enough.
+4. Will you use about 10,000 samples, or hundreds of neighbors for each cell? Either can take minutes, as README.md says. Cells with the same neighbors could share their work, which would help the second.
 
 ## Rules that must always hold
 1. If my samples disagree at one spot, I'm told the name of each. They're never averaged, and none is picked for me.

@@ -31,20 +31,20 @@ Build it with `stet build`, which writes tmp/main. Then try the made-up survey i
 | 2 | An option or the samples file is wrong. |
 | 3 | The result couldn't be written. |
 
-On four cores, 2,000 samples and a million cells take about 5 seconds. Checking the model grows with the cube of the samples: 8 seconds for 5,000, and two minutes for 10,000. The largest grid, of 25 million cells, takes half a minute and 1.2 GB.
+On four cores, 2,000 samples and a million cells take about 5 seconds. Checking the model grows with the cube of the samples: 8 seconds for 5,000, and two minutes for 10,000. A cell's cost grows with the cube of its neighbors: with 500 each, 10,000 cells take 15 seconds. The largest grid, of 25 million cells, takes half a minute and 1.2 GB.
 
 ## How sure it is
 
 **Proved**
 - Samples are rejected just when two at one location disagree, and the rejection holds every such sample and no other. Otherwise each location is kept once, with a reading that you gave for it. Reading the file and wording the message are only tested.
-- The grid's cells are centered on multiples of `--cell`, and just cover the bounds.
+- The grid's cells are centered on multiples of `--cell`, and just cover the bounds, which by default are the smallest rectangle around the samples. A grid is only refused for having too many cells.
 - Every cell of a plan is judged at its own center. It's marked as outside just when that's outside the samples' convex hull, and as having too few neighbors just when it's inside with fewer than `--min-neighbors` nearby samples. Every other cell has the estimate that kriging gives from its neighbors, and if kriging refuses one there's no plan. Measuring which samples are nearby, and kriging's arithmetic, are only tested.
 - A cell's neighbors are nearby samples, each used once and with its own reading. There are `--max-neighbors` of them, or all the nearby ones if that's fewer.
 - They're the nearest, with ties west first and then south, **provided that** rounding stays within the margin at which the search turns from floats to whole numbers. That margin is only tested. With equal ranges, nearness is the ordinary distance at any azimuth. That it has the variogram's proportions otherwise is only tested.
 - A shortfall is the target less the estimate where that's positive, and otherwise zero.
 - The shade that's chosen for a cell shows it as unsupported just when it is, and as having enough just when its estimate meets the target. Drawing the shades is only tested.
 - The result isn't written until the whole plan has been made without a refusal, and it's that plan that is written. The CSV's rows are made one for each cell, in order, each from that cell and its own center. Reading the options, and the text of a row, are only tested.
-- `--out` is only saved to once it has been found not to be the samples file.
+- `--out` is only saved to once it has been found not to be the file that was read. That it isn't the file behind a pipe is only tested, and only holds if the samples come through unchanged.
 
 Nothing proves that a run ends without a panic.
 
@@ -57,5 +57,7 @@ Nothing proves that a run ends without a panic.
 - The built program matches an independent textbook version (test/reference.py) in every row of the CSV, every cell of the text and SVG maps, and in what it refuses. The 480 random surveys have every shape, anisotropy and equal ranges, lattices, bounds, repeated and disputed samples, and models on both sides of the margin.
 - A sample on the search's edge is nearby and one just beyond it isn't, at any proportions. The test turns the ellipse by quarter turns.
 - Rounding stays well within the search's margin, at any azimuth and proportions. The order of a cell's samples is also tested as a whole, on lattices of every size, and on near ties at any azimuth (test/near_ties.py).
+- Rounding doesn't leave a cell short that's exactly at the target, within the limit that NOTES.md gives, or draw a pattern on a map that has one value. A legend's numbers are right to a twentieth of a band.
+- Other columns and empty rows change no sample.
 - The order of the rows changes nothing, and nor does the azimuth if the ranges are equal.
 - A kill, a power cut or a failing disk leaves the old saved result or the new one.
