@@ -323,3 +323,36 @@ test "a legend tells apart the bands of large readings that vary little" with sc
       .contains("  1  12000 to 12004\n  2  12004 to 12008\n  3  12008 to 12012\n")
   })
 }
+
+const spherical = "--shape spherical --sill 500 --range 60 --target 150 --cell 10"
+
+test "ditto marks are refused, and don't hide the samples between them" with scenarios {
+  rows = "A,0,0,100,clay\nB,10,0,120,clay\nC,0,10,140,\"\nD,0,0,190,sand\nE,10,10,160,\"\n"
+  with_tool(() => {
+    write_file("in", "name,x,y,value,notes\n{rows}")
+    result = run_command("in {spherical}")
+    expect result.exit_code == 2 and result.stdout == ""
+    expect result.stderr.starts_with("krige: in: line 4: a cell spans lines")
+    expect result.stderr.contains("Look for a stray quote")
+    expect run_command("in {spherical} -o map") == result
+    expect read_file("map") == "the old map"
+  })
+}
+
+const square_csv = """
+  x,y,status,estimate,variance,shortfall
+  0,10,estimated,140,0,10
+  10,10,estimated,160,0,0
+  0,0,estimated,100,0,50
+  10,0,estimated,120,0,30
+
+  """
+
+test "quoted cells on one line, and CR LF line ends, are read" with scenarios {
+  rows = [`A,0,0,100,"clay, wet"`, `B,10,0,120,""""`, `C,0,10,140,"12"" deep"`, `E,10,10,160,""""`]
+  with_tool(() => {
+    write_file("in", "name,x,y,value,notes\r\n{rows.join("\r\n")}\r\n")
+    result = run_command("in {spherical}")
+    expect result.exit_code == 0 and result.stdout == square_csv
+  })
+}
