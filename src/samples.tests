@@ -76,3 +76,42 @@ test "other columns and empty rows change no sample, wherever they are" (seed: u
     == ["A (1, 2) 3", "B (4, 5) 6"]
   for sample in samples { expect rows[sample.line - 1].has(sample.name) }
 }
+
+test "every line is read as a sample or the file is refused, whatever its notes are" (seed: u32) {
+  var rng = random.new(seed)
+  notes: List<Text> = ["", "clay", `"`, `""`, `""""`, `"wet`, `12"`, `"clay, wet"`]
+  lines = List.filled_by(rng.between(1, 4), i => i + 2)
+  rows = lines.map(line => "S{line},{line},0,1,{notes[rng.below(notes.size)]}")
+  ending = each("\n", "\r\n")
+  samples = parse("name,x,y,value,notes{ending}{rows.join(ending)}", "value") catch _ {
+    expect rows.any(row => row.count(`"`) == 1)
+    return
+  }
+
+  expect samples.map(sample => "{sample}") == lines.map(line => "S{line} (line {line})")
+}
+
+test "a line break in any cell is refused, at the line where its row begins" {
+  var rows: List<List<Text>> = [
+    ["", "", "", "", ""],
+    ["name", "x", "notes", "y", "value"],
+    ["A", "1", "clay", "2", "3"],
+    ["", " ", "", "", ""],
+    ["B", "4", "", "5", "6"],
+  ]
+  (row, column) = (each(0..5), each(0..5))
+  cell = rows[row][column]
+  rows[row][column] = each("\"{cell}\n\"", "\"\r\n\r\n{cell}\"", "\"{cell}\r\"", "{cell}\r ")
+  text = rows.map(cells => cells.join(",")).join(each("\n", "\r\n"))
+  expect problem(text).starts_with("line {row + 1}: a cell spans lines")
+}
+
+test "a wrapped name is refused, and a blank line counts toward its line" {
+  text = "name,x,y,value\r\n\r\n\"A\r\nwest\",0,0,100\r\nB,10,0,120\r\nC,0,10,140\r\n"
+  expect problem(text).starts_with("line 3: a cell spans lines")
+}
+
+test "a stray quote is reported at its own line, whatever comes after it" {
+  text = "name,x,y,value,notes\nA,0,0,1,\"\nB,1,0,1,{each("clay", `"`, `"clay, wet"`)}\n"
+  expect problem(text).starts_with("line 2: a cell spans lines")
+}
