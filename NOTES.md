@@ -1,10 +1,8 @@
 # Notes
 
 ## Open questions about the spec
-1. Should a cell of the samples file be allowed to span lines? It is now, as CSV allows. So if a lone `"` is typed as a ditto mark in the notes of two rows, every row after the first, up to the second, is read as part of one note. Those samples are dropped without a warning, even one that disagrees. Refusing such cells would stop that, but would also refuse a spreadsheet's wrapped notes.
-2. Should `--out` refuse any file that looks like samples? It now refuses the file that was read, and one with the same text. So rule 6 doesn't hold for samples that are changed on their way through a pipe, as in `grep -v B7 s.csv | krige /dev/stdin --out s.csv`. Nor is a shell's `>> s.csv` noticed.
-3. Should an estimate far above every reading bring a warning, as one below zero does? A gaussian shape with no nugget can pass the check, and give 1,153 with a variance of 0.003 from readings of 100 to 200. That's kriging's answer, and the cell is shown as having enough.
-4. Will you use about 10,000 samples, or hundreds of neighbors for each cell? Either can take minutes, as README.md says. Cells with the same neighbors could share their work, which would help the second.
+1. Should `--out` refuse any file that looks like samples? It now refuses the file that was read, and one with the same text. So rule 6 doesn't hold for samples that are changed on their way through a pipe, as in `grep -v B7 s.csv | krige /dev/stdin --out s.csv`. Nor is a shell's `>> s.csv` noticed.
+2. Should an estimate far above every reading bring a warning, as one below zero does? A gaussian shape with no nugget can pass the check, and give 1,153 with a variance of 0.003 from readings of 100 to 200. That's kriging's answer, and the cell is shown as having enough.
 
 ## Rules that must always hold
 1. If my samples disagree at one spot, I'm told the name of each. They're never averaged, and none is picked for me.
@@ -16,6 +14,7 @@
 7. Of equally near samples, the western comes first and then the southern, within the limit that README.md gives. A sample that's really nearer, even by a millionth of the unit, comes before them.
 8. When the two ranges are equal, the azimuth never changes which samples a cell uses.
 9. The order of my file's rows never changes a cell.
+10. Every non-empty line below my headings is read as a sample, or the run is refused.
 
 ## Other rules that a user would notice
 - Samples that disagree stop the run, and aren't just left out.
@@ -25,7 +24,8 @@
 - Sample positions are rounded to six decimal places, and two that then match are one location. Distances in options may have at most six places.
 - Readings at one location agree only if they're the same number. They then count as one sample.
 - Coordinates are within a billion of zero, and readings from 0 to 1e15. A blank, negative or non-numeric reading, such as `-9999` or `<0.5`, stops the run with its line number.
-- Every sample needs a name. Names may repeat, since messages also give the line. A line break or other control character in a name is shown as �.
+- Every sample needs a name. Names may repeat, since messages also give the line. A control character in a name is shown as �.
+- A quote that's still open at the end of its line is reported as a cell that spans lines, whether or not a later quote closes it. So is a carriage return with no line feed after it, in quotes or not.
 - Column names ignore ASCII case and surrounding spaces. Other columns, whatever their names, and empty rows, wherever they are, are skipped. A column that's needed can't be repeated, and every other row needs a cell for each heading.
 - A model is also refused if its matrix is nearly singular, with an eigenvalue of at most a billionth of the sill. The matrix is that of all the samples, whatever `--bounds` says.
 - A negative variance at any cell refuses the whole model, and not only that cell.

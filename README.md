@@ -14,7 +14,7 @@ Build it with `stet build`, which writes tmp/main. Then try the made-up survey i
 
 `--help` lists every option.
 
-**Samples** are a UTF-8 CSV file with the columns `name`, `x`, `y` and the one that `--nutrient` names (`value` by default). x runs east and y north, in one unit such as metres, so convert latitude and longitude first.
+**Samples** are a UTF-8 CSV file with the columns `name`, `x`, `y` and the one that `--nutrient` names (`value` by default). x runs east and y north, in one unit such as metres, so convert latitude and longitude first. Each row has to be on one line. A file with a line break in any cell is refused, since a stray quote, such as a ditto mark, could otherwise hide the samples below it. That refuses a spreadsheet's wrapped notes too, so take out their line breaks.
 
 **The variogram** has a `--shape` of `spherical`, `exponential`, `gaussian` or `linear`. `--sill` is its top, and includes the `--nugget`. It gets there at `--range`, or 95% of the way for the exponential and gaussian shapes. For anisotropy, `--range` applies along `--azimuth`, in degrees clockwise from north, and `--minor-range` across it. If the two are equal, the azimuth has no effect. The linear shape is only sure to be valid for samples along one line, and the gaussian usually needs a nugget.
 
@@ -36,7 +36,8 @@ On four cores, 2,000 samples and a million cells take about 5 seconds. Checking 
 ## How sure it is
 
 **Proved**
-- Samples are rejected just when two at one location disagree, and the rejection holds every such sample and no other. Otherwise each location is kept once, with a reading that you gave for it. Reading the file and wording the message are only tested.
+- If a samples file is accepted, every non-empty line below its headings has given a sample. Splitting a line into cells, reading their values, and which files are refused, are only tested.
+- Samples are rejected just when two at one location disagree, and the rejection holds every such sample and no other. Otherwise each location is kept once, with a reading that you gave for it. Wording the message is only tested.
 - The grid's cells are centered on multiples of `--cell`, and just cover the bounds, which by default are the smallest rectangle around the samples. A grid is only refused for having too many cells.
 - Every cell of a plan is judged at its own center. It's marked as outside just when that's outside the samples' convex hull, and as having too few neighbors just when it's inside with fewer than `--min-neighbors` nearby samples. Every other cell has the estimate that kriging gives from its neighbors, and if kriging refuses one there's no plan. Measuring which samples are nearby, and kriging's arithmetic, are only tested.
 - A cell's neighbors are nearby samples, each used once and with its own reading. There are `--max-neighbors` of them, or all the nearby ones if that's fewer.
@@ -58,6 +59,6 @@ Nothing proves that a run ends without a panic.
 - A sample on the search's edge is nearby and one just beyond it isn't, at any proportions. The test turns the ellipse by quarter turns.
 - Rounding stays well within the search's margin, at any azimuth and proportions. The order of a cell's samples is also tested as a whole, on lattices of every size, and on near ties at any azimuth (test/near_ties.py).
 - Rounding doesn't leave a cell short that's exactly at the target, within the limit that NOTES.md gives, or draw a pattern on a map that has one value. A legend's numbers are right to a twentieth of a band.
-- Other columns and empty rows change no sample.
+- Other columns and empty rows change no sample. A line break in any cell is refused, at the line where its row begins.
 - The order of the rows changes nothing, and nor does the azimuth if the ranges are equal.
 - A kill, a power cut or a failing disk leaves the old saved result or the new one.

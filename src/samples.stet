@@ -15,6 +15,7 @@ pub Sample is Shown {
 
 pub type BadFile =
   | not_csv(csv.ParseError)
+  | spans_lines(line: Int)
   | missing_column(Text)
   | no_name(line: Int)
   | bad_coordinate(line: Int, column: Text)
@@ -24,6 +25,7 @@ pub type BadFile =
 pub fn BadFile.message(self) -> Text {
   match self {
     :not_csv(error) => "line {error.line}: {error.kind.message()}"
+    :spans_lines(line) => "line {line}: a cell spans lines, or a quote isn't closed. Look for a stray quote, such as a ditto mark, or a line break in a cell."
     :missing_column(column) => "the first line has no column named \"{column}\""
     :no_name(line) => "line {line}: the sample has no name"
     :bad_coordinate(line, column) =>
@@ -37,51 +39,82 @@ pub fn BadFile.message(self) -> Text {
 pub fn parse(text: Str, nutrient: Str) -> List<Sample> {
   claim if succeeds { result.size > 0 }
 
-  samples = parse_rows(text, column_key(nutrient)) catch csv.ParseError(error) {
-    fail BadFile.not_csv(error)
+  // No sample is dropped.
+  claim if succeeds { are_all_read(text.lines(), text.lines().size, result) }
+
+  key = column_key(nutrient)
+  lines = text.lines()
+  var headings: List<Text>? = none, samples = List<Sample>()
+  for index, line_text in lines {
+    invariant if headings is none { not is_below_headings(lines, index) }
+    invariant are_all_read(lines, index, samples)
+
+    line = index + 1
+    cells = split_line(line_text, line)
+    if is_empty_row(cells) { continue }
+    if headings is some(columns) {
+      samples.push(parse_row(Row { line, columns, cells }, key))
+    } else {
+      headings = parse_headings(cells, line, key)
+    }
   }
 
+  if headings is none { fail BadFile.missing_column("name") }
   if samples.is_empty() { fail BadFile.no_samples }
   samples
 }
 
+spec fn are_all_read(lines: [Str], count: Int, samples: [Sample]) -> Bool {
+  every index in 0..count {
+    if is_below_headings(lines, index) and not is_empty_line(lines, index) {
+      any sample in samples { sample.line == index + 1 }
+    }
+  }
+}
+
+spec fn is_below_headings(lines: [Str], index: Int) -> Bool {
+  any above in 0..index { not is_empty_line(lines, above) }
+}
+
+spec fn is_empty_line(lines: [Str], index: Int) -> Bool {
+  lines.get(index) is some(text)
+    and split_line(text, index + 1) returns cells
+    and every cell in cells { cell.is_blank() }
+}
+
+// Each line is split by itself, so that a stray quote can't take in the lines below it.
+fn split_line(text: Str, line: Size) -> List<Text> {
+  if text.has('\r') { fail BadFile.spans_lines(line) }
+
+  // A plain reader would drop a byte-order mark from any line, and not just from the first.
+  var reader = csv.reader_with_blank_lines(text, ',')
+  _ = reader.next() catch error {
+    if error.kind is :unclosed_quote { fail BadFile.spans_lines(line) }
+    fail BadFile.not_csv(csv.ParseError { line, kind: error.kind })
+  }
+
+  reader.row
+}
+
+// A spreadsheet exports an empty row as a line of commas.
+fn is_empty_row(cells: [Text]) -> Bool { cells.all(cell => cell.is_blank()) }
+
 fn column_key(heading: Str) -> Text { heading.trim().lower_ascii() }
 
-fn parse_rows(text: Str, nutrient: Str) -> List<Sample> {
-  // A named reader would refuse a heading that's repeated, even on a column that's ignored.
-  var reader = csv.reader(text, ',')
-  if not next_filled_row(edit reader) { fail BadFile.missing_column("name") }
-  columns = reader.row.map(heading => column_key(heading))
+fn parse_headings(cells: [Text], line: Size, nutrient: Str) -> List<Text> {
+  columns = cells.map(heading => column_key(heading))
   for needed in ["name", "x", "y", nutrient] {
     match columns.count(column => column == needed) {
       0 => fail BadFile.missing_column(needed)
       1 => {}
-      else => fail csv.ParseError { line: reader.line, kind: :duplicate_column }
+      else => fail BadFile.not_csv(csv.ParseError { line, kind: :duplicate_column })
     }
   }
 
-  var samples = List<Sample>()
-  while next_filled_row(edit reader) {
-    if reader.row.size != columns.size {
-      fail csv.ParseError { line: reader.line, kind: :wrong_cell_count }
-    }
-
-    samples.push(parse_row(Row { line: reader.line, columns, cells: reader.row }, nutrient))
-  }
-
-  samples
+  columns
 }
 
-// A spreadsheet exports an empty row as a line of commas.
-fn next_filled_row(edit reader: csv.Reader) -> Bool {
-  while reader.next() {
-    if not reader.row.all(cell => cell.is_blank()) { return true }
-  }
-
-  false
-}
-
-data Row { line: Int, columns: [Text], cells: [Text] }
+data Row { line: Size, columns: [Text], cells: [Text] }
 
 fn Row.field(self, column: Str) -> Text {
   index = @columns.find_where(name => name == column) else panic("the header has been checked")
@@ -90,6 +123,10 @@ fn Row.field(self, column: Str) -> Text {
 
 fn parse_row(row: Row, nutrient: Str) -> Sample {
   line = row.line
+  if row.cells.size != row.columns.size {
+    fail BadFile.not_csv(csv.ParseError { line, kind: :wrong_cell_count })
+  }
+
   name = row.field("name")
   if name.is_empty() { fail BadFile.no_name(line) }
   x = parse_coordinate(row.field("x")) else fail BadFile.bad_coordinate(line, "x")

@@ -28,7 +28,7 @@ test "positions are the same if they match to six places" {
 }
 
 test "a name can't hide the others from a terminal, or break their line" {
-  _ = survey_of("A\u{1b}[8m,0,0,10\n\"Row 2\ntop\",0,0,11\n") catch Disagreement(disagreement) {
+  _ = survey_of("A\u{1b}[8m,0,0,10\n\"Row 2\u{b}top\",0,0,11\n") catch Disagreement(disagreement) {
     expect disagreement.message().lines()[1]
       == "  at (0, 0): A\u{fffd}[8m (line 2) reads 10, Row 2\u{fffd}top (line 3) reads 11"
     return
