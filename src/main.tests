@@ -356,3 +356,15 @@ test "quoted cells on one line, and CR LF line ends, are read" with scenarios {
     expect result.exit_code == 0 and result.stdout == square_csv
   })
 }
+
+test "--out doesn't replace samples that the run didn't read" with scenarios {
+  full = ",,,\nY, Name ,boron,X\n0,A,100,0\n0,B,120,10\n10,C,140,0\n10,E,160,10\n"
+  with_tool(() => {
+    write_file("in", "name,x,y,value\nA,0,0,100\nB,10,0,120\nC,0,10,140\n")
+    write_file("full", full)
+    result = run_command("in {spherical} -o full")
+    expect result.exit_code == 2 and result.stdout == ""
+    expect result.stderr.contains("would overwrite")
+    expect read_file("full") == full
+  })
+}
