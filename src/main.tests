@@ -1,6 +1,8 @@
 // These tests run the real main on a simulated machine.
+import random
 import server/scenarios {
-  CommandResult, check_all_or_nothing, check_concurrent, read_file, run_command, write_file,
+  CommandResult, check_all_or_nothing, check_concurrent, read_file, read_file_bytes, run_command,
+  write_file,
 }
 
 const triangle = "name,x,y,value\nA,0,0,10\nB,20,0,30\nC,0,20,20\n"
@@ -366,5 +368,70 @@ test "--out doesn't replace samples that the run didn't read" with scenarios {
     expect result.exit_code == 2 and result.stdout == ""
     expect result.stderr.contains("would overwrite")
     expect read_file("full") == full
+  })
+}
+
+// Draws a file with these headings, in any order and spelling, among others and above any rows.
+fn file_headed(edit rng: random.Rng, headings: [Text]) -> List<u8> {
+  var cells = List<Text>()
+  for heading in headings {
+    cells.push(pick(edit rng, [heading, " {heading.upper_ascii()}\t", "\"{heading} \""]))
+  }
+
+  for _ in 0..rng.below(4) {
+    cells.push(pick(edit rng, [
+      "",
+      "value",
+      "~g/kg",
+      `12" deep`,
+      `"a"",name,x,y,"`,
+      "\"lab\nnotes\"",
+    ]))
+  }
+
+  rng.shuffle(edit cells)
+  ending = pick(edit rng, ["\n", "\r\n", "\r"])
+  var text = pick(edit rng, ["", "\u{feff}"])
+  for _ in 0..rng.below(3) {
+    text += pick(edit rng, ["", ",,,", `""," "`, "\u{a0}"]) + ending
+  }
+
+  text += cells.join(",") + pick(edit rng, ["", "", `,"open`])
+  for _ in 0..rng.below(3) {
+    text += ending + pick(edit rng, ["", "name,x,y", `A,"`, `"~"~`])
+  }
+
+  // A ~ stands for Latin-1's µ, which isn't UTF-8.
+  text.bytes.map(byte => if byte == '~' { u8(0xb5) } else { byte })
+}
+
+fn pick(edit rng: random.Rng, choices: [Text]) -> Text { choices[rng.below(choices.size)] }
+
+test "--out keeps a file just when it's headed name, x and y" (seed: u32) with scenarios {
+  var rng = random.new(seed), headings: List<Text> = ["name", "x", "y"]
+  if rng.below(4) == 0 { headings.push(pick(edit rng, headings)) }
+  kept = file_headed(edit rng, headings)
+  left_out = pick(edit rng, headings)
+  replaced = file_headed(edit rng, headings.filter(heading => heading != left_out))
+  with_tool(() => {
+    write_file("map", kept)
+    result = run_command("in {settings} -o map")
+    expect result.exit_code == 2 and result.stderr.contains("would overwrite")
+    expect read_file_bytes("map") == kept
+
+    write_file("map", replaced)
+    expect run_command("in {settings} -o map").exit_code == 0
+    expect read_file("map") == triangle_csv
+  })
+}
+
+test "an earlier map is replaced, whatever its format" with scenarios {
+  format = each(Format.all)
+  with_tool(() => {
+    expect run_command("in {settings} --format {format.name} -o map").exit_code == 0
+    write_file("in", "name,x,y,value\nA,0,0,100\nB,10,0,120\nC,0,10,140\nE,10,10,160\n")
+    result = run_command("in {spherical} -o map")
+    expect result.exit_code == 0 and result.stdout == ""
+    expect read_file("map") == square_csv
   })
 }

@@ -34,18 +34,21 @@ by_name() { "$PROGRAM" samples.csv "$@"; }
 by_redirect() { "$PROGRAM" /dev/stdin "$@" < samples.csv; }
 by_copy() { "$PROGRAM" copy.csv "$@"; }
 by_pipe() { cat samples.csv | "$PROGRAM" /dev/stdin "$@"; }
+by_filter() { tr ABC DEF < samples.csv | "$PROGRAM" /dev/stdin "$@"; }
+by_edited_copy() { "$PROGRAM" edited.csv "$@"; }
 
+tr ABC DEF < samples.csv > edited.csv
 cp samples.csv copy.csv
 ln samples.csv hard.csv
-for run in by_name by_redirect by_copy by_pipe; do
+for run in by_name by_redirect by_copy by_pipe by_filter by_edited_copy; do
   for name in samples.csv link.csv hard.csv; do
     expect_exit 2 $run $settings --out $name
     expect_text err 'would overwrite the samples'
     cmp $name copy.csv
   done
 
-  # Any other file is still replaced, even one of the same size.
-  tr a-z A-Z < samples.csv > other.csv
+  # A file with other headings is still replaced, even one of the same size.
+  tr xy uv < samples.csv > other.csv
   expect_exit 0 $run $settings --out other.csv
   cmp other.csv plan.csv
   expect_exit 0 $run $settings --out /dev/stdout
