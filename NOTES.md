@@ -1,8 +1,7 @@
 # Notes
 
 ## Open questions about the spec
-1. Should `--out` refuse any file that looks like samples? It now refuses the file that was read, and one with the same text. So rule 6 doesn't hold for samples that are changed on their way through a pipe, as in `grep -v B7 s.csv | krige /dev/stdin --out s.csv`. Nor is a shell's `>> s.csv` noticed.
-2. Should an estimate far above every reading bring a warning, as one below zero does? A gaussian shape with no nugget can pass the check, and give 1,153 with a variance of 0.003 from readings of 100 to 200. That's kriging's answer, and the cell is shown as having enough.
+1. Should an estimate far above every reading bring a warning, as one below zero does? A gaussian shape with no nugget can pass the check, and give 1,153 with a variance of 0.003 from readings of 100 to 200. That's kriging's answer, and the cell is shown as having enough.
 
 ## Rules that must always hold
 1. If my samples disagree at one spot, I'm told the name of each. They're never averaged, and none is picked for me.
@@ -15,6 +14,7 @@
 8. When the two ranges are equal, the azimuth never changes which samples a cell uses.
 9. The order of my file's rows never changes a cell.
 10. Every non-empty line below my headings is read as a sample, or the run is refused.
+11. `--out` never replaces a file that looks like samples, however my samples came in.
 
 ## Other rules that a user would notice
 - Samples that disagree stop the run, and aren't just left out.
@@ -34,5 +34,7 @@
 - Cells are centered on multiples of `--cell`, and listed from west to east, with the northern row first.
 - A grid of more than 25 million cells is refused. The spec gives no limit, but the plan is held in memory, and a slip in `--cell` would otherwise use it all.
 - `--out` is refused if it has just the same text as the samples, even if it's a copy, since they may have come from it through a pipe.
+- An `--out` that exists and can't be read is refused with exit code 2, since it might hold samples.
+- A file can look like samples though it couldn't be read as them, as when a heading is repeated or has a stray quote, or its lines end in carriage returns alone.
 - A map on which every cell is unsupported is still written, with a warning and exit code 0.
 - The CSV's amounts have six significant digits. A map's five bands divide its own range of values equally, so compare two maps by their legends. If its values differ by less than a billionth of their size, it has one band.

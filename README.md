@@ -24,6 +24,8 @@ Build it with `stet build`, which writes tmp/main. Then try the made-up survey i
 
 **The result** is CSV with the columns `x,y,status,estimate,variance,shortfall`. The status is `estimated`, `unsupported:outside_sampled_area` or `unsupported:too_few_neighbors`, and an unsupported cell's last three fields are empty. The `text` and `svg` formats draw maps of the shortfall, the estimate and its uncertainty. A summary goes to standard error.
 
+**`--out`** replaces an earlier map, but refuses your samples file, and any file that looks like samples: one whose first non-empty row has the headings `name`, `x` and `y`. Samples under other headings, and a shell's `>` or `>>`, aren't noticed.
+
 | Exit code | Meaning |
 |-|-|
 | 0 | The result was written. |
@@ -45,7 +47,7 @@ On four cores, 2,000 samples and a million cells take about 5 seconds. Checking 
 - A shortfall is the target less the estimate where that's positive, and otherwise zero.
 - The shade that's chosen for a cell shows it as unsupported just when it is, and as having enough just when its estimate meets the target. Drawing the shades is only tested.
 - The result isn't written until the whole plan has been made without a refusal, and it's that plan that is written. The CSV's rows are made one for each cell, in order, each from that cell and its own center. Reading the options, and the text of a row, are only tested.
-- `--out` is only saved to once it has been found not to be the file that was read. That it isn't the file behind a pipe is only tested, and only holds if the samples come through unchanged.
+- `--out` is only saved to once it has been found not to be the file that was read, and not to look like samples. That's checked before the plan is made. Telling what looks like samples is only tested.
 
 Nothing proves that a run ends without a panic.
 

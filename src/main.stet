@@ -4,6 +4,7 @@
 import cli
 import io
 import ./csv_output
+import ./first_row
 import ./grid { Bounds, Grid, TooManyCells }
 import ./kriging { NegativeVariance }
 import ./model { Model, Refusal }
@@ -20,7 +21,10 @@ const exit_refused: u8 = 1
 const exit_bad_input: u8 = 2
 const exit_output_lost: u8 = 3
 
-data OutputIsInput {}
+table Overwrite | message: Str {
+  input         | "--out would overwrite the samples"
+  other_samples | "--out would overwrite the samples in that file, which is headed name, x and y"
+}
 
 fn make_plan(options: Options, given: [Sample]) -> Plan {
   // The plan is the one for these samples and the user's options, and both checks passed.
@@ -49,11 +53,12 @@ fn make_plan(options: Options, given: [Sample]) -> Plan {
 }
 
 fn read_samples(input: Path, output: Path?) -> Text {
-  if output is some(path) and io.is_same_file(input, path) { fail OutputIsInput {} }
+  if output is some(path) and io.is_same_file(input, path) { fail Overwrite.input }
   text = io.read_text(input)
 
   // A pipe doesn't say which file it came from.
-  if output is some(path) and file_holds(path, text) { fail OutputIsInput {} }
+  if output is some(path) and file_holds(path, text) { fail Overwrite.input }
+  if output is some(path) and looks_like_samples(path) { fail Overwrite.other_samples }
   text
 }
 
@@ -61,6 +66,13 @@ fn read_samples(input: Path, output: Path?) -> Text {
 fn file_holds(path: Path, text: Str) -> Bool {
   stat = io.stat(path) else return false
   stat.kind == :file and stat.size == text.size and io.read(path) == text.bytes
+}
+
+// Only reads a regular file, and only as far as its headings.
+fn looks_like_samples(path: Path) -> Bool {
+  if io.stat(path)?.kind != :file { return false }
+  var file = io.reader(path)
+  samples.are_sample_headings(first_row.find(() => file.read_line()))
 }
 
 fn write<E>(planned: Plan, format: Format, add: fn([u8]) fails E) {
@@ -88,13 +100,18 @@ fn main() -> u8 {
     }
   }
 
+  // And not to look like samples, however those came in.
+  claim before io.save_or_print(out, _) {
+    if out is some(path) { looks_like_samples(path) returned false }
+  }
+
   claim never uses files except [files.read, io.save_or_print]
 
   options = cli.read<Options>("krige") catch error { return cli.report(error) }
   text = read_samples(options.samples.path(), options.out?.path()) catch failure {
     return match failure {
       io.Error(error) => stop(exit_bad_input, error.unquoted())
-      OutputIsInput(_) => stop(exit_bad_input, "--out would overwrite the samples")
+      Overwrite(problem) => stop(exit_bad_input, problem.message)
     }
   }
 

@@ -3,6 +3,8 @@ import csv
 import printf
 import ./geometry { Point, parse_coordinate }
 
+const sample_columns: List<Text> = ["name", "x", "y"]
+
 // An amount of a nutrient, in the lab's own unit. The top keeps sums far from overflowing.
 pub type Amount = F64 where 0.0 <= it <= 1e15, "has to be from 0 to 1e15"
 
@@ -97,13 +99,18 @@ fn split_line(text: Str, line: Size) -> List<Text> {
 }
 
 // A spreadsheet exports an empty row as a line of commas.
-fn is_empty_row(cells: [Text]) -> Bool { cells.all(cell => cell.is_blank()) }
+pub fn is_empty_row(cells: [Text]) -> Bool { cells.all(cell => cell.is_blank()) }
 
 fn column_key(heading: Str) -> Text { heading.trim().lower_ascii() }
 
+// Whichever nutrient they're for, samples have these headings.
+pub fn are_sample_headings(cells: [Text]) -> Bool {
+  sample_columns.all(column => cells.any(cell => column_key(cell) == column))
+}
+
 fn parse_headings(cells: [Text], line: Size, nutrient: Str) -> List<Text> {
   columns = cells.map(heading => column_key(heading))
-  for needed in ["name", "x", "y", nutrient] {
+  for needed in sample_columns + [nutrient] {
     match columns.count(column => column == needed) {
       0 => fail BadFile.missing_column(needed)
       1 => {}
