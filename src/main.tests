@@ -435,3 +435,49 @@ test "an earlier map is replaced, whatever its format" with scenarios {
     expect read_file("map") == square_csv
   })
 }
+
+const gaussian = "--shape gaussian --sill 500 --range 60 --target 150 --cell 10"
+
+test "wild estimates are given as they are, with a warning in every format" with scenarios {
+  with_tool(() => {
+    write_file("in", "name,x,y,value\nA,0,0,200\nB,1,0,180\nC,20,0,190\nD,0,20,190\n")
+    expect run_command("in {gaussian}").stdout == """
+      x,y,status,estimate,variance,shortfall
+      0,20,estimated,190,0,0
+      10,20,unsupported:outside_sampled_area,,,
+      20,20,unsupported:outside_sampled_area,,,
+      0,10,estimated,171.257,8.37181,0
+      10,10,estimated,74.2125,18.9143,75.7875
+      20,10,unsupported:outside_sampled_area,,,
+      0,0,estimated,200,0,0
+      10,0,estimated,89.7664,0.307503,60.2336
+      20,0,estimated,190,0,0
+
+      """
+    for format in Format.all {
+      result = run_command("in {gaussian} --format {format.name}")
+      expect result.exit_code == 0
+      expect result.stderr.ends_with("""
+        Short of the target of 150: 2, by up to 75.79
+        Warning: 3 estimates are far outside the readings, which run from 180 to 200. A larger --nugget or another --shape may help.
+
+        """)
+    }
+  })
+}
+
+test "an estimate is judged by all the readings, whatever the bounds" with scenarios {
+  with_tool(() => {
+    write_file("in", "name,x,y,value\nA,0,0,100\nB,1,0,200\nC,20,0,150\nD,0,20,150\n")
+    result = run_command("in {gaussian} --bounds 10,10,20,10")
+    expect result.exit_code == 0 and result.stdout == """
+      x,y,status,estimate,variance,shortfall
+      10,10,estimated,728.938,18.9143,0
+      20,10,unsupported:outside_sampled_area,,,
+
+      """
+    expect result.stderr.contains(
+      "Warning: 1 estimate is far outside the readings, which run from 100 to 200."
+    )
+  })
+}
