@@ -231,6 +231,34 @@ def check_maps(maps, expected, columns, rows):
             assert symbol in symbols, (index, symbols, grid)
 
 
+def check_warnings(summary, samples, cells):
+    """The warnings that are due follow the line on the target, in order, and no others do."""
+    estimates = [amounts[0] for _, amounts in cells.values() if amounts]
+    readings = [reading for _, reading in samples]
+    low, high = min(readings), max(readings)
+    above = sum(4 * (estimate - high) > high - low > 0 for estimate in estimates)
+    below = sum(4 * (low - estimate) > high - low > 0 for estimate in estimates)
+    negative = sum(estimate < 0 for estimate in estimates)
+
+    def warning(count, words):
+        noun = "estimate is" if count == 1 else "estimates are"
+        return [f"Warning: {count:,} {noun} {words} may help."] if count else []
+
+    wild = f"far outside the readings, which run from {low:g} to {high:g}"
+    expected = warning(above + below, f"{wild}. A larger --nugget or another --shape")
+    expected += warning(negative, "below zero, which overstates the shortfall. A larger --nugget")
+    target, *warnings = summary.splitlines()[4:]
+    assert target.startswith("Short of the target" if estimates else "Warning: no cell"), summary
+    assert warnings == expected, (warnings, expected)
+
+    seen["wild, only above"] += above > 0 == below
+    seen["wild, only below"] += below > 0 == above
+    seen["wild and below zero"] += below > 0 and negative > 0
+    tame = low < high and above + below == 0
+    seen["outside, but not wild"] += tame and any(not low <= e <= high for e in estimates)
+    seen["equal readings"] += low == high and len(estimates) > 1
+
+
 def check_refusal(result, explanation):
     assert result.returncode == 1 and result.stdout == "" and explanation in result.stderr, result
     seen[explanation] += 1
@@ -277,9 +305,11 @@ def compare(samples, given):
         f"Unsupported: {count['unsupported:outside_sampled_area']} outside the sampled area, "
         f"{count['unsupported:too_few_neighbors']} with too few samples nearby",
     ], result.stderr
+    check_warnings(result.stderr, samples, cells)
 
-    text, svg = (run(samples, {**given, "format": form}).stdout for form in ("text", "svg"))
-    for maps in text_maps(text), svg_maps(svg, len(xs), len(ys)):
+    text, svg = (run(samples, {**given, "format": form}) for form in ("text", "svg"))
+    assert text.stderr == svg.stderr == result.stderr, (text.stderr, svg.stderr)
+    for maps in text_maps(text.stdout), svg_maps(svg.stdout, len(xs), len(ys)):
         check_maps(maps, expected_maps(cells), len(xs), len(ys))
 
 
@@ -371,6 +401,18 @@ def nearly_singular(seed, rng):
     return [(at, rng.uniform(0, 60)) for at in places], options
 
 
+def overshooting(seed, rng):
+    """Two close samples differ, and a smooth shape carries their slope on beyond the readings."""
+    places = [(0, 0), (rng.randint(1, 4), rng.randint(0, 3)), (20, 0), (0, 20), (20, 20)]
+    base, spread = rng.choice([1, 100]), 20 if seed % 10 else 0
+    samples = [((x * UNIT, y * UNIT), base + rng.uniform(0, spread)) for x, y in places]
+    options = {"shape": "gaussian", "sill": 500, "range": 60, "target": 30, "cell": 5}
+    options["nugget"] = rng.choice([0, 0.1, 1])
+    if rng.random() < 0.5:
+        options["bounds"] = "5,0,30,10"
+    return samples, options
+
+
 def check(draw, seeds, at_least):
     seen.clear()
     for seed in range(seeds):
@@ -393,3 +435,6 @@ check(linear_in_a_plane, 30, dict.fromkeys(VERDICTS, 3))
 
 MARGINS = ["an eigenvalue just under the margin", "an eigenvalue just over the margin"]
 check(nearly_singular, 60, dict.fromkeys(MARGINS, 10))
+
+WILD = ["wild, only above", "wild, only below", "wild and below zero"]
+check(overshooting, 120, dict.fromkeys(WILD + ["outside, but not wild", "equal readings"], 5))
