@@ -1,7 +1,7 @@
 # Notes
 
 ## Open questions about the spec
-1. Should an estimate far above every reading bring a warning, as one below zero does? A gaussian shape with no nugget can pass the check, and give 1,153 with a variance of 0.003 from readings of 100 to 200. That's kriging's answer, and the cell is shown as having enough.
+None.
 
 ## Rules that must always hold
 1. If my samples disagree at one spot, I'm told the name of each. They're never averaged, and none is picked for me.
@@ -9,17 +9,19 @@
 3. I never get an estimate for a cell outside the sampled area, or with too few samples nearby. Every other cell gets one.
 4. An estimate is the weighted average of the nearby samples whose weights sum to one and make the expected squared error least. Its variance is that error, and is never negative.
 5. I'm told to fertilize just where the estimate is below my target, and by the difference.
-6. A run that's refused or cut short leaves my earlier map as it was, and no run overwrites my samples.
+6. A run that's refused or cut short leaves my earlier map as it was, and no run overwrites my samples, within the limit that README.md gives.
 7. Of equally near samples, the western comes first and then the southern, within the limit that README.md gives. A sample that's really nearer, even by a millionth of the unit, comes before them.
 8. When the two ranges are equal, the azimuth never changes which samples a cell uses.
 9. The order of my file's rows never changes a cell.
 10. Every non-empty line below my headings is read as a sample, or the run is refused.
 11. `--out` never replaces a file that looks like samples, however my samples came in.
+12. A map with a wild estimate always comes with the warning, and no other map does.
 
 ## Other rules that a user would notice
 - Samples that disagree stop the run, and aren't just left out.
 - The sampled area is the convex hull of the samples, with its edge. A bay in an L-shaped vineyard is inside it, so there only the rule about nearby samples withholds an estimate.
 - Weights can be negative, so an estimate can be below zero. It and its shortfall are reported as they are, with a warning.
+- A warning's count has commas from a thousand up, as in `1,200 estimates are`.
 - An estimate is rounded at the eleventh digit of its largest reading, so that a cell that's exactly at the target isn't short of it. Readings below 1e-12 get no such rounding, and a nearly singular model can be off by more.
 - Sample positions are rounded to six decimal places, and two that then match are one location. Distances in options may have at most six places.
 - Readings at one location agree only if they're the same number. They then count as one sample.

@@ -24,6 +24,8 @@ Build it with `stet build`, which writes tmp/main. Then try the made-up survey i
 
 **The result** is CSV with the columns `x,y,status,estimate,variance,shortfall`. The status is `estimated`, `unsupported:outside_sampled_area` or `unsupported:too_few_neighbors`, and an unsupported cell's last three fields are empty. The `text` and `svg` formats draw maps of the shortfall, the estimate and its uncertainty. A summary goes to standard error.
 
+**A wild estimate** is one that's above the file's highest reading, or below its lowest, by more than a quarter of the gap between them. It's given as it is, but the summary warns of it, since its variance can still be small. A larger `--nugget` or another `--shape` may help. Readings that are all equal never bring the warning.
+
 **`--out`** replaces an earlier map, but refuses your samples file, and any file that looks like samples: one whose first non-empty row has the headings `name`, `x` and `y`. Samples under other headings, and a shell's `>` or `>>`, aren't noticed.
 
 | Exit code | Meaning |
@@ -45,6 +47,7 @@ On four cores, 2,000 samples and a million cells take about 5 seconds. Checking 
 - A cell's neighbors are nearby samples, each used once and with its own reading. There are `--max-neighbors` of them, or all the nearby ones if that's fewer.
 - They're the nearest, with ties west first and then south, **provided that** rounding stays within the margin at which the search turns from floats to whole numbers. That margin is only tested. With equal ranges, nearness is the ordinary distance at any azimuth. That it has the variogram's proportions otherwise is only tested.
 - A shortfall is the target less the estimate where that's positive, and otherwise zero.
+- The summary has the warning about wild estimates just when some were counted. They're judged by the lowest and highest readings of all the samples, and none is wild if it's between those, or if they're equal. The limit of a quarter, the counting, and wording and printing the warning, are only tested.
 - The shade that's chosen for a cell shows it as unsupported just when it is, and as having enough just when its estimate meets the target. Drawing the shades is only tested.
 - The result isn't written until the whole plan has been made without a refusal, and it's that plan that is written. The CSV's rows are made one for each cell, in order, each from that cell and its own center. Reading the options, and the text of a row, are only tested.
 - `--out` is only saved to once it has been found not to be the file that was read, and not to look like samples. That's checked before the plan is made. Telling what looks like samples is only tested.
@@ -57,7 +60,7 @@ Nothing proves that a run ends without a panic.
 
 **Only tested**
 - The weights sum to one and minimize the expected squared error, and the variance is that error.
-- The built program matches an independent textbook version (test/reference.py) in every row of the CSV, every cell of the text and SVG maps, and in what it refuses. The 480 random surveys have every shape, anisotropy and equal ranges, lattices, bounds, repeated and disputed samples, and models on both sides of the margin.
+- The built program matches an independent textbook version (test/reference.py) in every row of the CSV, every cell of the text and SVG maps, in its warnings about estimates, and in what it refuses. The 600 random surveys have every shape, anisotropy and equal ranges, lattices, bounds, repeated and disputed samples, wild estimates, and models on both sides of the margin.
 - A sample on the search's edge is nearby and one just beyond it isn't, at any proportions. The test turns the ellipse by quarter turns.
 - Rounding stays well within the search's margin, at any azimuth and proportions. The order of a cell's samples is also tested as a whole, on lattices of every size, and on near ties at any azimuth (test/near_ties.py).
 - Rounding doesn't leave a cell short that's exactly at the target, within the limit that NOTES.md gives, or draw a pattern on a map that has one value. A legend's numbers are right to a twentieth of a band.

@@ -2,8 +2,15 @@
 import ./geometry { format_length }
 import ./numbers { format_amount }
 import ./plan { Plan }
+import ./readings { Readings }
 
 pub fn describe(plan: Plan) -> List<Text> {
+  // Wild estimates always bring the warning, right after the line on the target.
+  claim if count_wild(plan) > 0 { result.get(5) == wild_warning(plan, count_wild(plan)) }
+
+  // No other plan brings it.
+  claim if count_wild(plan) == 0 { wild_warning never called }
+
   var estimated = 0, short = 0, negative = 0, outside = 0, sparse = 0, largest_shortfall = 0.0
   for cell in plan.cells {
     match cell {
@@ -36,6 +43,9 @@ pub fn describe(plan: Plan) -> List<Text> {
     lines.push("Short of the target of {format_amount(plan.target)}: {short}{extent}")
   }
 
+  wild = count_wild(plan)
+  if wild > 0 { lines.push(wild_warning(plan, wild)) }
+
   if negative > 0 {
     lines.push(
       "Warning: {negative.with_noun("estimate is", "estimates are")} below zero, which overstates the shortfall. A larger --nugget may help."
@@ -43,4 +53,16 @@ pub fn describe(plan: Plan) -> List<Text> {
   }
 
   lines
+}
+
+fn count_wild(plan: Plan) -> Int {
+  readings = Readings(plan.samples)
+  plan.cells.count(cell => cell is :estimated(prediction) and readings.is_wild(prediction.estimate))
+}
+
+fn wild_warning(plan: Plan, count: Int) -> Text {
+  readings = Readings(plan.samples)
+  subject = count.with_noun("estimate is", "estimates are")
+  span = "from {format_amount(readings.lowest)} to {format_amount(readings.highest)}"
+  "Warning: {subject} far outside the readings, which run {span}. A larger --nugget or another --shape may help."
 }
