@@ -55,7 +55,6 @@ fn half_hull(points: [Point]) -> List<Point> {
     }
 
     spec done = points[..index]
-    prove every other in done { rank(other, is_eastward) <= rank(point, is_eastward) }
     while chain.size >= 2 and turn(chain[chain.size - 2], chain[chain.size - 1], point) <= 0 {
       // The chain has the earlier points on its left, and so does the edge that's about to be
       // added, from its start onward.

@@ -186,14 +186,17 @@ fn offer(
   prove if can_rank and place < nearest.size {
     outranks(ellipse, cell, candidate.at, nearest[place].at)
   } by {
+    // The floats put the candidate first, and they agree with the exact order.
     prove floats_agree(variogram, cell, nearest[place], candidate)
     prove not comes_before(variogram, cell, nearest[place], candidate)
   }
 
+  // The candidate goes after every sample that outranks it.
   prove if can_rank {
     every i in 0..place { outranks(ellipse, cell, nearest[i].at, candidate.at) }
   }
 
+  // And it goes before every sample that it outranks.
   prove if can_rank {
     every i in place..nearest.size { outranks(ellipse, cell, candidate.at, nearest[i].at) }
   }
