@@ -4,6 +4,7 @@ import server/scenarios {
   CommandResult, check_all_or_nothing, check_concurrent, read_file, read_file_bytes, run_command,
   write_file,
 }
+import system { FakeDisk }
 
 const triangle = "name,x,y,value\nA,0,0,10\nB,20,0,30\nC,0,20,20\n"
 
@@ -480,4 +481,12 @@ test "an estimate is judged by all the readings, whatever the bounds" with scena
       "Warning: 1 estimate is far outside the readings, which run from 100 to 200."
     )
   })
+}
+
+test "an --out that can't be read isn't taken for one that holds no samples"
+    with Fs, Disk, FileInfo, FileControl = FakeDisk.new() {
+  Fs.files["out"] = copy triangle.bytes
+  expect looks_like_samples("out")
+  Disk.open.answer_next(:failed(:denied))
+  expect looks_like_samples("out") fails io.Error { reason: :denied, .. }
 }
