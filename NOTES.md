@@ -6,16 +6,19 @@ None.
 ## Rules that must always hold
 1. If my samples disagree at one spot, I'm told the name of each. They're never averaged, and none is picked for me.
 2. A model that isn't positive definite for my samples gives me an explanation, and no map.
-3. I never get an estimate for a cell outside the sampled area, or with too few samples nearby. Every other cell gets one.
+3. I never get an estimate for a cell outside the sampled area, or with too few samples nearby, or, if I gave blocks, outside them. Every other cell gets one.
 4. An estimate is the weighted average of the nearby samples whose weights sum to one and make the expected squared error least. Its variance is that error, and is never negative.
 5. I'm told to fertilize just where the estimate is below my target, and by the difference.
-6. A run that's refused or cut short leaves my earlier map as it was, and no run overwrites my samples, within the limit that README.md gives.
+6. A run that's refused or cut short leaves my earlier map as it was, and no run overwrites my samples or my blocks, within the limit that README.md gives.
 7. Of equally near samples, the western comes first and then the southern, within the limit that README.md gives. A sample that's really nearer, even by a millionth of the unit, comes before them.
 8. When the two ranges are equal, the azimuth never changes which samples a cell uses.
-9. The order of my file's rows never changes a cell.
-10. Every non-empty line below my headings is read as a sample, or the run is refused.
-11. `--out` never replaces a file that looks like samples, however my samples came in.
+9. The order of my samples' rows never changes a cell.
+10. Every non-empty line below my headings is read as a sample, or in a blocks file as a corner, or the run is refused.
+11. `--out` never replaces a file that looks like samples or blocks, however mine came in.
 12. A map with a wild estimate always comes with the warning, and no other map does.
+13. No ground is ordered for twice, and the order is just what the cells' rates add up to.
+14. A cell gets product just when it's in a block and its estimate is short, and never above my maximum rate.
+15. An outline never changes the status, estimate or variance of a cell inside it.
 
 ## Other rules that a user would notice
 - Samples that disagree stop the run, and aren't just left out.
@@ -29,8 +32,8 @@ None.
 - Every sample needs a name. Names may repeat, since messages also give the line. A control character in a name is shown as �.
 - A quote that's still open at the end of its line is reported as a cell that spans lines, whether or not a later quote closes it. So is a carriage return with no line feed after it, in quotes or not.
 - Column names ignore ASCII case and surrounding spaces. Other columns, whatever their names, and empty rows, wherever they are, are skipped. A column that's needed can't be repeated, and every other row needs a cell for each heading.
-- A model is also refused if its matrix is nearly singular, with an eigenvalue of at most a billionth of the sill. The matrix is that of all the samples, whatever `--bounds` says.
-- A negative variance at any cell refuses the whole model, and not only that cell.
+- A model is also refused if its matrix is nearly singular, with an eigenvalue of at most a billionth of the sill. The matrix is that of all the samples, whatever `--bounds` or `--blocks` says.
+- A negative variance at any cell that's kriged refuses the whole model, and not only that cell.
 - A cell centered exactly on a sample gets that reading and a variance of zero, even with a nugget, provided that it has enough neighbors.
 - A sample on the search ellipse's edge is nearby, however narrow the ellipse. So is one that's beyond it by up to a trillionth of the squared radius.
 - Cells are centered on multiples of `--cell`, and listed from west to east, with the northern row first.
@@ -40,3 +43,7 @@ None.
 - A file can look like samples though it couldn't be read as them, as when a heading is repeated or has a stray quote, or its lines end in carriage returns alone.
 - A map on which every cell is unsupported is still written, with a warning and exit code 0.
 - The CSV's amounts have six significant digits. A map's five bands divide its own range of values equally, so compare two maps by their legends. If its values differ by less than a billionth of their size, it has one band.
+- Corners are rounded to six decimal places, like samples, before anything is judged. A corner in the middle of a straight side is allowed. An outline that doubles back along itself, as one with no area does, touches itself.
+- Blocks' names are compared exactly, apart from surrounding spaces, so `West` and `west` are two blocks. An empty row doesn't end a block. A control character in a name is shown as � in the CSV and the order too.
+- With `--blocks`, every legend lists `outside the blocks` as its last shade, even if no cell is outside, and advice that would name `--bounds` names `--blocks`.
+- `--max-rate` needn't be a multiple of `--rate-step`, and may be below it. A cell counts as capped even if only the rounding up took it over the maximum.
