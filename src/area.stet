@@ -110,7 +110,7 @@ pub spec fn lead(a: Point, b: Point, east: Int, north: Int) -> Int {
 }
 
 // Returns twice the triangle's area, which is positive if a, b, c turn left.
-fn turn(a: Point, b: Point, c: Point) -> i128 {
+pub fn turn(a: Point, b: Point, c: Point) -> i128 {
   claim result == side(a, b, c)
 
   i128(b.x.units - a.x.units) * (c.y.units - a.y.units)
@@ -146,7 +146,7 @@ proof fn leads_balance(a: Point, b: Point, c: Point, point: Point, east: Int, no
     == 0
 }
 
-fn is_on_segment(a: Point, b: Point, point: Point) -> Bool {
+pub fn is_on_segment(a: Point, b: Point, point: Point) -> Bool {
   claim every east: Int, north: Int {
     if result {
       lead(a, point, east, north) >= 0 or lead(b, point, east, north) >= 0

@@ -1,0 +1,64 @@
+// A block's outline: a closed line that may be concave, and never meets itself.
+import ./area { is_on_segment, turn }
+import ./geometry { Point }
+
+pub table Flaw    | message: Str {
+  too_few_corners | "has fewer than three corners"
+  meets_itself    | "crosses or touches itself"
+}
+
+data Edge { from: Point, to: Point }
+
+pub type Outline { pub readonly corners: List<Point> }
+  claim @corners.size >= 3
+
+pub fn Outline.new(points: [Point]) -> Outline {
+  var corners = copy points
+  corners.dedup()
+  if corners.last() == corners.first() { _ = corners.pop() }
+  if corners.size < 3 { fail Flaw.too_few_corners }
+
+  edges = List.filled_by(corners.size, i => {
+    Edge { from: corners[i], to: corners[(i + 1) % corners.size] }
+  })
+
+  if meets_itself(edges) { fail Flaw.meets_itself }
+  Outline { corners }
+}
+
+// Goes from west to east, so that a traced outline of many short edges needn't try every pair.
+fn meets_itself(edges: [Edge]) -> Bool {
+  eastward = List.filled_by(edges.size, i => i).sorted_by(i => edges[i].west())
+  for position, i in eastward {
+    for j in eastward[position + 1..] {
+      if edges[j].west() > edges[i].east() { break }
+      is_flaw = if (i + 1) % edges.size == j {
+        doubles_back(edges[i], edges[j])
+      } else if (j + 1) % edges.size == i {
+        doubles_back(edges[j], edges[i])
+      } else {
+        edges[i].meets(edges[j])
+      }
+
+      if is_flaw { return true }
+    }
+  }
+
+  false
+}
+
+fn doubles_back(edge: Edge, next: Edge) -> Bool { edge.has(next.to) or next.has(edge.from) }
+
+fn Edge.west(self) -> Int { min(@from.x.units, @to.x.units) }
+fn Edge.east(self) -> Int { max(@from.x.units, @to.x.units) }
+fn Edge.has(self, point: Point) -> Bool { is_on_segment(@from, @to, point) }
+
+fn Edge.meets(self, other: Edge) -> Bool {
+  if @separates(other.from, other.to) and other.separates(@from, @to) { return true }
+  @has(other.from) or @has(other.to) or other.has(@from) or other.has(@to)
+}
+
+// The points are on opposite sides of the line through this edge.
+fn Edge.separates(self, a: Point, b: Point) -> Bool {
+  turn(@from, @to, a).sign() * turn(@from, @to, b).sign() < 0
+}
