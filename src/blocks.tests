@@ -1,0 +1,39 @@
+fn triangle(name: Str) -> Text { "{name},0,0\n{name},9,0\n{name},0,9\n" }
+
+fn problem(text: Str) -> Text {
+  _ = parse(text) catch error { return error.message() }
+  "none"
+}
+
+test "reads a spreadsheet's export, by the rules for samples" {
+  text = "\u{feff},,\r\n Y ,Notes,X,Name\r\n0,wet,0,\"A, top\"\r\n,,,\r\n0,,9.0000001,\" A, top \"\r\n1e1,,0,\"A, top\"\r\n"
+  expect parse(text).map(block => "{block.name}: {block.outline.corners}")
+    == ["A, top: [(0, 0), (9, 0), (0, 10)]"]
+}
+
+test "blocks keep the file's order, and are told apart by their names as given" {
+  rows = ["b", "B", "a\u{1}", "a\u{2}"].map(name => triangle(name)).join("")
+  expect parse("name,x,y\n{rows}").map(block => block.name) == ["b", "B", "a\u{fffd}", "a\u{fffd}"]
+}
+
+test "says what's wrong with a file, and where" {
+  expect problem("") == "the first line has no column named \"name\""
+  expect problem("name,x\n") == "the first line has no column named \"y\""
+  expect problem("name,x,y\n,,\n") == "there are no blocks"
+  expect problem("name,x,y\n ,0,0\n") == "line 2: the block has no name"
+  expect problem("name,x,y\nA,0,2e9\n").starts_with("line 2: y has to be a number")
+  expect problem("name,x,y\nA,0\n").starts_with("line 2: a row has a different number of cells")
+  expect problem("name,x,y\nA,0,0\n\",9,0\n\",0,9\n").starts_with("line 3: a cell spans lines")
+}
+
+test "a bad outline is refused by its name and its first line" {
+  expect problem("name,x,y\n{triangle("A")}B,0,0\nB,1,1\nB,0,0\n")
+    == `line 5: the outline of block "B" has fewer than three corners`
+  expect problem("name,x,y\n{triangle("Bow")}Bow,9,9\n")
+    == `line 2: the outline of block "Bow" crosses or touches itself`
+}
+
+test "a name can't return after another's rows" {
+  expect problem("name,x,y\n{triangle("A")}{triangle("B")}{triangle("A")}")
+    .starts_with(`line 8: block "A" returns after another block's rows.`)
+}
