@@ -1,6 +1,7 @@
 // A block's outline: a closed line that may be concave, and never meets itself.
 import ./area { is_on_segment, turn }
-import ./geometry { Point }
+import ./geometry { Offset, Point }
+import ./grid { Bounds }
 
 pub table Flaw    | message: Str {
   too_few_corners | "has fewer than three corners"
@@ -9,7 +10,7 @@ pub table Flaw    | message: Str {
 
 data Edge { from: Point, to: Point }
 
-pub type Outline { pub readonly corners: List<Point> }
+pub type Outline { pub readonly corners: List<Point>, edges: List<Edge>, bounds: Bounds }
   claim @corners.size >= 3
 
 pub fn Outline.new(points: [Point]) -> Outline {
@@ -23,7 +24,28 @@ pub fn Outline.new(points: [Point]) -> Outline {
   })
 
   if meets_itself(edges) { fail Flaw.meets_itself }
-  Outline { corners }
+  Outline { corners, edges, bounds: Bounds.around(corners) }
+}
+
+// Returns each x at which the outline crosses the line a hair north of `y`, in millionths and
+// rounded up. A point at `y` is inside just when an odd number of them are greater than its x.
+pub fn Outline.crossings(self, y: Offset) -> List<Int> {
+  if y < @bounds.south or y >= @bounds.north { return [] }
+
+  var found = List<Int>()
+  for edge in @edges {
+    if edge.from.y <= y < edge.to.y { found.push(crossing(edge.from, edge.to, y)) }
+    if edge.to.y <= y < edge.from.y { found.push(crossing(edge.to, edge.from, y)) }
+  }
+
+  found
+}
+
+fn crossing(low: Point, high: Point, y: Offset) -> Int {
+  require low.y <= y < high.y
+
+  westward = i128(low.x.units - high.x.units) * (y.units - low.y.units)
+  Int(low.x.units - westward.floor_div(high.y.units - low.y.units))
 }
 
 // Goes from west to east, so that a traced outline of many short edges needn't try every pair.
