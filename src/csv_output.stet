@@ -1,29 +1,50 @@
-// Writes a plan as CSV, with a row for each cell. No field ever needs quotes.
+// Writes a plan as CSV, with a row for each cell. Only a block's name can need quotes.
 import ./geometry { Point, format_length }
 import ./numbers { format_amount }
 import ./plan { Cell, Plan }
 
 pub fn write<E>(plan: Plan, add: fn([u8]) fails E) {
-  // Each cell gets one row, in order, and is given with its own center.
-  claim before write_row(_, center, cell, _) {
+  // Each cell gets one row, in order, and is given with its own center and block.
+  claim before write_row(_, center, cell, block, _) {
     write_row.calls.size < plan.cells.size
       and center == plan.grid.center(write_row.calls.size)
       and identical(cell, plan.cells[write_row.calls.size])
+      and block == block_name(plan, write_row.calls.size)
   }
 
   claim if succeeds { write_row.calls.size == plan.cells.size }
 
-  add("x,y,status,estimate,variance,shortfall\n")
-  for index, cell in plan.cells { write_row(plan, plan.grid.center(index), cell, add) }
+  add("x,y,status,estimate,variance,shortfall")
+  if plan.layout is not none { add(",block") }
+  add("\n")
+  for index, cell in plan.cells {
+    write_row(plan, plan.grid.center(index), cell, block_name(plan, index), add)
+  }
 }
 
-fn write_row<E>(plan: Plan, center: Point, cell: Cell, add: fn([u8]) fails E) {
+// It's empty for a cell outside the blocks, and none if there's no such column.
+fn block_name(plan: Plan, index: Int) -> Str? {
+  layout = try plan.layout
+  number = layout.owner(index) else return ""
+  layout.blocks[number].name
+}
+
+fn write_row<E>(plan: Plan, center: Point, cell: Cell, block: Str?, add: fn([u8]) fails E) {
   add("{format_length(center.x)},{format_length(center.y)},")
   match cell {
     :estimated(prediction) => {
       amounts = [prediction.estimate, prediction.variance, plan.shortfall(prediction)]
-      add("estimated,{amounts.map(amount => format_amount(amount)).join(",")}\n")
+      add("estimated,{amounts.map(amount => format_amount(amount)).join(",")}")
     }
-    :unsupported(reason) => add("unsupported:{reason.name},,,\n")
+    :unsupported(reason) => add("unsupported:{reason.name},,,")
+    :outside_blocks => add("outside_blocks,,,")
   }
+
+  if block is some(name) { add(",{quote(name)}") }
+  add("\n")
+}
+
+// A name has no line breaks.
+fn quote(name: Str) -> Text {
+  if name.has(',') or name.has('"') { `"` + name.replace(`"`, `""`) + `"` } else { name }
 }

@@ -125,9 +125,10 @@ pub fn Grid.center(self, index: Int) -> Point {
   }
 }
 
-pub fn TooManyCells.message(self) -> Text {
+// `region` is the option that could make the grid smaller.
+pub fn TooManyCells.message(self, region: Str) -> Text {
   """
     the grid would be {@columns.with_commas()} by {@rows.with_commas()} cells, and the most is {max_cells.with_commas()} in all.
-    Use a larger --cell or smaller --bounds, or look for a mistyped coordinate.
+    Use a larger --cell or smaller {region}, or look for a mistyped coordinate.
     """
 }

@@ -17,7 +17,7 @@ const least_spread = 1e-9
 const legend_digits = 4
 
 pub type Band = Int where 0 <= it < band_count
-pub type Shade = band(Band) | enough | unsupported(Reason)
+pub type Shade = band(Band) | enough | unsupported(Reason) | outside_blocks
 
 // The bands divide `low` to `high` equally.
 pub type Layer { pub readonly quantity: Quantity, low: F64, high: F64 }
@@ -46,13 +46,15 @@ pub fn Layer.shade(self, plan: Plan, cell: Cell) -> Shade {
   // A map never colors a cell that has no estimate, or shows one that's short as having enough.
   claim match cell {
     :unsupported(reason) => result == :unsupported(reason)
-    :estimated(prediction) => result is not :unsupported(_)
+    :outside_blocks => result == :outside_blocks
+    :estimated(prediction) => (result is :band(_) | :enough)
       and (result is :enough)
         == (@quantity == :shortfall and not (prediction.estimate < plan.target))
   }
 
   match cell {
     :unsupported(reason) => :unsupported(reason)
+    :outside_blocks => :outside_blocks
     :estimated(prediction) => {
       value = @quantity.of_cell(plan, prediction)
       if @quantity == :shortfall and value == 0.0 { :enough } else { :band(@band_of(value)) }
@@ -84,6 +86,7 @@ pub fn Layer.legend(self, plan: Plan) -> List<(Shade, Text)> {
 
   entries.push((:unsupported(:too_few_neighbors), "unsupported: too few samples nearby"))
   entries.push((:unsupported(:outside_sampled_area), "unsupported: outside the sampled area"))
+  if plan.layout is not none { entries.push((:outside_blocks, "outside the blocks")) }
   entries
 }
 

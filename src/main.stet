@@ -1,12 +1,15 @@
 // krige SAMPLES OPTIONS
 //
-// Reads soil samples, plans the whole map, and only then writes it. No other module touches a file.
+// Reads soil samples and any blocks, plans the whole map, and only then writes it. No other module
+// touches a file.
 import cli
 import io
+import ./blocks { BadBlocks, Block }
 import ./csv_output
 import ./first_row
 import ./grid { Bounds, Grid, TooManyCells }
 import ./kriging { NegativeVariance }
+import ./layout { EmptyBlock, Layout }
 import ./model { Model, Refusal }
 import ./options { Format, Options }
 import ./plan { Plan }
@@ -22,13 +25,15 @@ const exit_bad_input: u8 = 2
 const exit_output_lost: u8 = 3
 
 table Overwrite | message: Str {
-  input         | "--out would overwrite the samples"
+  samples       | "--out would overwrite the samples"
+  blocks        | "--out would overwrite the blocks"
   other_samples | "--out would overwrite the samples in that file, which is headed name, x and y"
 }
 
-fn make_plan(options: Options, given: [Sample]) -> Plan {
+// `outlined` is empty without --blocks.
+fn make_plan(options: Options, given: [Sample], outlined: [Block]) -> Plan {
   // The plan is the one for these samples and the user's options, and both checks passed.
-  claim before Plan.new(model, search, _, _) {
+  claim before Plan.new(model, search, _, _, _) {
     last Survey.new(checked) returned survey
       and identical(checked, given)
       and identical(model.survey, survey)
@@ -41,24 +46,56 @@ fn make_plan(options: Options, given: [Sample]) -> Plan {
   claim if succeeds {
     identical(result.target, options.target)
       and result.grid.cell_size == options.cell
-      and result.grid.fits(
-        options.bounds else Bounds.around(result.samples.map(sample => sample.at))
-      )
+      and result.grid.fits(options.bounds else default_bounds(result.samples, outlined))
+  }
+
+  claim if succeeds {
+    if result.layout is some(laid) { identical(laid.blocks, outlined) } else { outlined.is_empty() }
   }
 
   survey = Survey(given)
-  bounds = options.bounds else Bounds.around(survey.samples.map(sample => sample.at))
-  cells = Grid.covering(bounds, options.cell)
-  Plan(Model(survey, Variogram(options.parameters())), options.search(), cells, options.target)
+  cells = Grid.covering(options.bounds else default_bounds(survey.samples, outlined), options.cell)
+  owners: Layout? = if outlined.is_empty() { none } else { Layout(cells, outlined) }
+  Plan(
+    Model(survey, Variogram(options.parameters())),
+    options.search(),
+    cells,
+    options.target,
+    owners,
+  )
 }
 
-fn read_samples(input: Path, output: Path?) -> Text {
-  if output is some(path) and io.is_same_file(input, path) { fail Overwrite.input }
+fn default_bounds(sampled: [Sample], outlined: [Block]) -> Bounds {
+  claim if outlined.is_empty() { result == Bounds.around(sampled.map(sample => sample.at)) }
+
+  // No block is cut short.
+  claim every block in outlined {
+    every corner in block.outline.corners {
+      result.west <= corner.x <= result.east and result.south <= corner.y <= result.north
+    }
+  }
+
+  if outlined.is_empty() { return Bounds.around(sampled.map(sample => sample.at)) }
+  Bounds.around(outlined.flat_map(block => block.outline.corners))
+}
+
+// Returns the text of the samples, and of any blocks.
+fn read_inputs(samples_path: Path, blocks_path: Path?, output: Path?) -> (Text, Text?) {
+  samples_text = read_input(samples_path, output, :samples)
+  var blocks_text: Text? = none
+  if blocks_path is some(path) { blocks_text = read_input(path, output, :blocks) }
+
+  // Blocks have the same headings as samples.
+  if output is some(path) and looks_like_samples(path) { fail Overwrite.other_samples }
+  (samples_text, blocks_text)
+}
+
+fn read_input(input: Path, output: Path?, overwrite: Overwrite) -> Text {
+  if output is some(path) and io.is_same_file(input, path) { fail overwrite }
   text = io.read_text(input)
 
   // A pipe doesn't say which file it came from.
-  if output is some(path) and file_holds(path, text) { fail Overwrite.input }
-  if output is some(path) and looks_like_samples(path) { fail Overwrite.other_samples }
+  if output is some(path) and file_holds(path, text) { fail overwrite }
   text
 }
 
@@ -108,17 +145,33 @@ fn main() -> u8 {
   claim never uses files except [files.read, io.save_or_print]
 
   options = cli.read<Options>("krige") catch error { return cli.report(error) }
-  text = read_samples(options.samples.path(), options.out?.path()) catch failure {
+  (samples_text, blocks_text) = read_inputs(
+    options.samples.path(),
+    options.blocks?.path(),
+    options.out?.path(),
+  ) catch failure {
     return match failure {
       io.Error(error) => stop(exit_bad_input, error.unquoted())
       Overwrite(problem) => stop(exit_bad_input, problem.message)
     }
   }
 
-  planned = make_plan(options, samples.parse(text, options.nutrient)) catch failure {
+  planned = {
+    given = samples.parse(samples_text, options.nutrient)
+    outlined: List<Block> = if blocks_text is some(text) { blocks.parse(text) } else { [] }
+    make_plan(options, given, outlined)
+  } catch failure {
     return match failure {
       BadFile(problem) => stop(exit_bad_input, "{options.samples.text()}: {problem.message()}")
-      TooManyCells(problem) => stop(exit_bad_input, problem.message())
+      BadBlocks(problem) => {
+        file = options.blocks else panic("the blocks came from that file")
+        stop(exit_bad_input, "{file.text()}: {problem.message()}")
+      }
+      EmptyBlock(problem) => stop(exit_bad_input, problem.message())
+      TooManyCells(problem) => {
+        region = if options.blocks is none { "--bounds" } else { "--blocks" }
+        stop(exit_bad_input, problem.message(region))
+      }
       Disagreement(problem) => stop(exit_refused, problem.message())
       Refusal(problem) => stop(exit_refused, problem.message())
       NegativeVariance(problem) => stop(exit_refused, problem.message())

@@ -490,3 +490,149 @@ test "an --out that can't be read isn't taken for one that holds no samples"
   Disk.open.answer_next(:failed(:denied))
   expect looks_like_samples("out") fails io.Error { reason: :denied, .. }
 }
+
+const four_samples = "A,0,0,100\nB,30,0,160\nC,0,20,130\nD,30,20,180\n"
+const ell = "0,0 20,0 20,10 10,10 10,20 0,20"
+const whole = "0,0 30,0 30,20 0,20"
+
+// Each block is a name as the file spells it, and its corners with spaces between them.
+fn with_blocks(sample_rows: Str, outlines: [(Text, Text)], scene: fn()) {
+  var text = "name,x,y\n"
+  for (name, corners) in outlines {
+    for corner in corners.words() { text.add("{name},{corner}\n") }
+  }
+
+  with_tool(() => {
+    write_file("in", "name,x,y,value\n{sample_rows}")
+    write_file("blocks", text)
+    scene()
+  })
+}
+
+test "each row names its block, and a cell in none has no estimate" with scenarios {
+  syrah = `"Syrah, ""old"""`
+  with_blocks(four_samples, [("West", ell), (syrah, "20,0 20,10 20,10 50,10 50,0 20,0")], () => {
+    stdout = """
+      x,y,status,estimate,variance,shortfall,block
+      0,20,outside_blocks,,,,
+      10,20,outside_blocks,,,,
+      20,20,outside_blocks,,,,
+      30,20,outside_blocks,,,,
+      40,20,outside_blocks,,,,
+      50,20,outside_blocks,,,,
+      0,10,estimated,116.639,126.871,33.3609,West
+      10,10,outside_blocks,,,,
+      20,10,outside_blocks,,,,
+      30,10,outside_blocks,,,,
+      40,10,outside_blocks,,,,
+      50,10,outside_blocks,,,,
+      0,0,estimated,100,0,50,West
+      10,0,estimated,122.2,169.22,27.7998,West
+      20,0,estimated,143.26,169.22,6.7403,{syrah}
+      30,0,estimated,160,0,0,{syrah}
+      40,0,unsupported:outside_sampled_area,,,,{syrah}
+      50,0,outside_blocks,,,,
+
+      """
+    stderr = """
+      Sampled locations: 4
+      Cells: 6 by 3, each 10 wide
+      Estimated: 5
+      Unsupported: 1 outside the sampled area, 0 with too few samples nearby
+      Short of the target of 150: 4, by up to 50
+
+      """
+    expect run_command("in --blocks blocks {spherical}") == CommandResult { stdout, stderr }
+  })
+}
+
+test "a map marks the cells outside the blocks, and leaves them out of its bands" with scenarios {
+  with_blocks(four_samples, [("West", ell)], () => {
+    expect run_command("in --blocks blocks {spherical} --format text").stdout.contains("""
+      Estimate
+      ~ ~ ~
+      4 ~ ~
+      1 5 ~
+
+        1  100 to 104.4
+        2  104.4 to 108.9
+        3  108.9 to 113.3
+        4  113.3 to 117.8
+        5  117.8 to 122.2
+        ?  unsupported: too few samples nearby
+        .  unsupported: outside the sampled area
+        ~  outside the blocks
+
+      """)
+  })
+}
+
+fn expect_refused(options: Str, explanation: Str) {
+  result = run_command("in {spherical} {options} -o map")
+  expect result.exit_code == 2 and result.stdout == "" and result.stderr.contains(explanation)
+  expect read_file("map") == "the old map"
+  expect run_command("in {spherical} {options}") == result
+}
+
+test "a block that crosses itself or gets no cell is refused by name" with scenarios {
+  (first, name, corners, explanation) = each(
+    (
+      "0,0 10,0 10,20 0,20",
+      "Bow",
+      "10,0 30,20 30,0 10,20",
+      `blocks: line 6: the outline of block "Bow" crosses`,
+    ),
+    (whole, "Inner", "5,5 15,5 15,15 5,15", `block "Inner" gets no cell`),
+  )
+  with_blocks(four_samples, [("Good", first), (name, corners)], () => {
+    expect_refused("--blocks blocks", explanation)
+  })
+}
+
+test "a blocks file has to be readable, and to have a block" with scenarios {
+  with_blocks(four_samples, [], () => {
+    expect_refused("--blocks missing", "missing: no such file")
+    expect_refused("--blocks blocks", "blocks: there are no blocks")
+  })
+}
+
+test "with blocks, --bounds is refused and never advised" with scenarios {
+  with_blocks(four_samples, [("Whole", whole)], () => {
+    expect_refused("--blocks blocks --bounds 0,0,30,20", "--bounds can't be used with --blocks")
+    expect_refused("--blocks blocks --cell 0.001", "larger --cell or smaller --blocks,")
+    expect_refused("--cell 0.001", "larger --cell or smaller --bounds,")
+    expect run_command("in --blocks blocks {spherical} --radius 1").stderr
+      .contains("no cell has an estimate. Check --cell, --blocks,")
+  })
+}
+
+test "--out keeps the blocks, and replaces a result that was made from them" with scenarios {
+  with_blocks(four_samples, [("name", whole)], () => {
+    command = "in --blocks blocks {spherical}"
+    given = read_file("blocks")
+    expect run_command("{command} -o ./blocks")
+      == CommandResult { exit_code: 2, stderr: "krige: --out would overwrite the blocks\n" }
+    expect run_command("in {spherical} -o blocks").exit_code == 2
+    expect read_file("blocks") == given
+
+    for format in Format.all {
+      expect run_command("{command} --format {format.name} -o map").exit_code == 0
+      expect run_command("{command} -o map").exit_code == 0
+      expect read_file("map") == run_command(command).stdout
+    }
+  })
+}
+
+test "a cell outside the blocks isn't kriged, so it can't refuse the model" with scenarios {
+  var rows = ""
+  for i in 0..36 {
+    if i != 21 { rows.add("S{i},{i % 6 * 71},{i / 6 * 71},5\n") }
+  }
+
+  // Both grids have the cell at (213, 213), whose variance is negative.
+  (corners, exit_code) = each(("0,0 355,0 0,355", 0), ("0,0 355,0 355,355 0,355", 1))
+  with_blocks(rows, [("A", corners)], () => {
+    model = "--shape linear --sill 1 --range 100 --radius 999 --max-neighbors 99"
+    expect run_command("in --blocks blocks {model} --cell 71 --target 9").exit_code == exit_code
+  })
+}

@@ -4,33 +4,47 @@ import ./area { Area, lead, surround }
 import ./geometry { Point }
 import ./grid { Grid }
 import ./kriging { Prediction }
+import ./layout { Layout }
 import ./model { Model }
 import ./neighbors { Search, is_nearby }
 import ./samples { Amount, Sample }
 
-pub type Cell = estimated(Prediction) | unsupported(Reason)
+pub type Cell = estimated(Prediction) | unsupported(Reason) | outside_blocks
 pub type Reason = outside_sampled_area | too_few_neighbors
 
 pub type Plan {
   pub readonly samples: List<Sample>,
   pub readonly grid: Grid,
   pub readonly target: Amount,
+  pub readonly layout: Layout?,
   pub readonly cells: List<Cell>,
 }
   claim @cells.size == @grid.columns * @grid.rows
+  claim if @layout is some(blocks) { blocks.grid == @grid }
 
-pub fn Plan.new(model: Model, search: Search, grid: Grid, target: Amount) -> Plan {
+// Without a layout of blocks, the whole grid is mapped.
+pub fn Plan.new(
+  model: Model,
+  search: Search,
+  grid: Grid,
+  target: Amount,
+  take layout: Layout? = none,
+) -> Plan {
+  require if layout is some(blocks) { blocks.grid == grid }
   claim if succeeds {
     identical(result.samples, model.survey.samples)
       and result.grid == grid
       and identical(result.target, target)
+      and identical(result.layout, layout)
   }
 
   claim if succeeds { result.follows(model, search) }
 
   // The plan only fails if kriging does, at a cell that should have had an estimate.
   claim if fails {
-    any index in 0..grid.columns * grid.rows { cannot_be_kriged(model, search, grid.center(index)) }
+    any index in 0..grid.columns * grid.rows {
+      is_mapped(layout, index) and cannot_be_kriged(model, search, grid.center(index))
+    }
   }
 
   // Nothing is extrapolated: whichever way you face, some sample is at least as far that way.
@@ -47,17 +61,31 @@ pub fn Plan.new(model: Model, search: Search, grid: Grid, target: Amount) -> Pla
   }
 
   planner = Planner(model, search)
-  cells = parallel.filled_by(grid.cell_count(), index => planner.decide(grid.center(index)))
-  Plan { samples: model.survey.samples, grid, target, cells }
+  cells = parallel.filled_by(grid.cell_count(), index => {
+    if is_mapped(layout, index) { planner.decide(grid.center(index)) } else { Cell.outside_blocks }
+  })
+
+  Plan { samples: model.survey.samples, grid, target, layout, cells }
 }
 
-// Every cell is the right one for its own center.
+fn is_mapped(layout: Layout?, index: Int) -> Bool {
+  if layout is some(blocks) { blocks.owner(index) is not none } else { true }
+}
+
+// Every cell is the right one for its own center. Blocks only decide whether it's mapped.
 pub spec fn Plan.follows(self, model: Model, search: Search) -> Bool {
-  every index, cell in @cells { is_right(cell, model, search, @grid.center(index)) }
+  every index, cell in @cells {
+    if is_mapped(@layout, index) {
+      is_right(cell, model, search, @grid.center(index))
+    } else {
+      cell is :outside_blocks
+    }
+  }
 }
 
 spec fn is_right(cell: Cell, model: Model, search: Search, center: Point) -> Bool {
   match cell {
+    :outside_blocks => false
     :unsupported(:outside_sampled_area) => not is_in_sampled_area(model, center)
     :unsupported(:too_few_neighbors) =>
       is_in_sampled_area(model, center) and not is_supported(model, search, center)

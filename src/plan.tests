@@ -19,6 +19,7 @@ fn sketch(plan: Plan) -> Text {
       :estimated(prediction) => if plan.shortfall(prediction) > 0.0 { "-" } else { "+" }
       :unsupported(:too_few_neighbors) => "?"
       :unsupported(:outside_sampled_area) => "."
+      :outside_blocks => "~"
     })
   }
 

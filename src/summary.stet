@@ -23,6 +23,7 @@ pub fn describe(plan: Plan) -> List<Text> {
       }
       :unsupported(:outside_sampled_area) => outside += 1
       :unsupported(:too_few_neighbors) => sparse += 1
+      :outside_blocks => {}
     }
   }
 
@@ -35,8 +36,9 @@ pub fn describe(plan: Plan) -> List<Text> {
   ]
 
   if estimated == 0 {
+    region = if plan.layout is none { "--bounds" } else { "--blocks" }
     lines.push(
-      "Warning: no cell has an estimate. Check --cell, --bounds, --radius and --min-neighbors."
+      "Warning: no cell has an estimate. Check --cell, {region}, --radius and --min-neighbors."
     )
   } else {
     extent = if short > 0 { ", by up to {format_amount(largest_shortfall, 4)}" } else { "" }

@@ -27,7 +27,8 @@ fn Frame.new(grid: Grid) -> Frame {
 
 pub fn draw(plan: Plan) -> Text {
   frame = Frame(plan.grid)
-  tallest_legend = F64((band_count + 4) * legend_row_height)
+  legend_rows = band_count + if plan.layout is none { 4 } else { 5 }
+  tallest_legend = F64(legend_rows * legend_row_height)
   panel_height = F64(heading_height + margin) + max(frame.height, tallest_legend).ceil()
   width = frame.width.ceil() + F64(3 * margin + legend_width)
   height = panel_height * F64(Quantity.all.size) + F64(2 * margin)
@@ -134,5 +135,6 @@ fn color(quantity: Quantity, shade: Shade) -> Text {
     :enough => "#cfe8ef"
     :unsupported(:too_few_neighbors) => "#b5b5b5"
     :unsupported(:outside_sampled_area) => "#ffffff"
+    :outside_blocks => "#e3d9cc"
   }
 }

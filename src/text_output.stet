@@ -24,5 +24,6 @@ fn symbol(shade: Shade) -> Text {
     :enough => "-"
     :unsupported(:too_few_neighbors) => "?"
     :unsupported(:outside_sampled_area) => "."
+    :outside_blocks => "~"
   }
 }

@@ -55,6 +55,24 @@ for run in by_name by_redirect by_copy by_pipe by_filter by_edited_copy; do
   cmp out plan.csv
 done
 
+# The blocks are kept in the same ways.
+blocks_by_name() { "$PROGRAM" samples.csv --blocks blocks.csv "$@"; }
+blocks_by_pipe() { cat blocks.csv | "$PROGRAM" samples.csv --blocks /dev/stdin "$@"; }
+blocks_by_filter() { tr A B < blocks.csv | "$PROGRAM" samples.csv --blocks /dev/stdin "$@"; }
+
+printf 'name,x,y\nA,0,0\nA,20,0\nA,0,20\n' | tee blocks.csv > blocks-copy.csv
+ln -s blocks.csv blocks-link.csv
+for run in blocks_by_name blocks_by_pipe blocks_by_filter; do
+  for name in blocks.csv blocks-link.csv; do
+    expect_exit 2 $run $settings --out $name
+    expect_text err 'would overwrite'
+    cmp $name blocks-copy.csv
+  done
+
+  expect_exit 0 $run $settings --out plan.csv
+  expect_text plan.csv '10,10,outside_blocks,,,,'
+done
+
 echo 'D,0,0,11' >> samples.csv
 expect_exit 1 "$PROGRAM" samples.csv $settings
 expect_text err 'A (line 2) reads 10, D (line 5) reads 11'
