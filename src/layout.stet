@@ -10,7 +10,7 @@ pub data EmptyBlock { name: Text }
 pub type Layout {
   pub readonly grid: Grid,
   pub readonly blocks: List<Block>,
-  owners_by_row: List<List<Size?>>,
+  pub readonly owners_by_row: List<List<Size?>>,
 }
 
 pub fn Layout.new(grid: Grid, blocks: [Block]) -> Layout {

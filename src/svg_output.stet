@@ -1,9 +1,10 @@
 // Draws a plan as an SVG picture, with one panel for each quantity.
 import markup
 import printf
-import ./geometry { format_length }
+import ./geometry { Point, format_length }
 import ./grid { Grid }
 import ./layers { Layer, Quantity, Shade, band_count }
+import ./layout { Layout }
 import ./plan { Plan }
 
 // These are in pixels.
@@ -25,6 +26,12 @@ fn Frame.new(grid: Grid) -> Frame {
   }
 }
 
+fn Frame.pixels(self, grid: Grid, point: Point) -> (F64, F64) {
+  x = (F64(point.x - grid.northwest.x) / F64(grid.cell_size) + 0.5) * @cell_pixels
+  y = (F64(grid.northwest.y - point.y) / F64(grid.cell_size) + 0.5) * @cell_pixels
+  (x, y)
+}
+
 pub fn draw(plan: Plan) -> Text {
   frame = Frame(plan.grid)
   legend_rows = band_count + if plan.layout is none { 4 } else { 5 }
@@ -33,10 +40,11 @@ pub fn draw(plan: Plan) -> Text {
   width = frame.width.ceil() + F64(3 * margin + legend_width)
   height = panel_height * F64(Quantity.all.size) + F64(2 * margin)
 
+  blocks: List<Html> = if plan.layout is some(layout) { draw_blocks(layout, frame) } else { [] }
   var panels = List<Html>()
   for index, quantity in Quantity.all {
     panels.push("""
-      <g transform="translate({margin} {panel_height * F64(index)})">{panel(plan, quantity, frame)}</g>
+      <g transform="translate({margin} {panel_height * F64(index)})">{panel(plan, quantity, frame, blocks)}</g>
       """)
   }
 
@@ -53,14 +61,14 @@ pub fn draw(plan: Plan) -> Text {
   picture.xml()
 }
 
-fn panel(plan: Plan, quantity: Quantity, frame: Frame) -> Html {
+fn panel(plan: Plan, quantity: Quantity, frame: Frame, blocks: [Html]) -> Html {
   layer = Layer(plan, quantity)
   """
     <text y="{heading_height - 12}" font-size="16" font-weight="bold">{quantity.title}</text>
     <g transform="translate(0 {heading_height})">
     <g transform="scale({frame.cell_pixels})" shape-rendering="crispEdges">{cells(plan, layer)}</g>
     <rect width="{frame.width}" height="{frame.height}" fill="none" stroke="#888"/>
-    {sample_dots(plan, frame)}
+    {sample_dots(plan, frame)}{blocks}
     <g transform="translate({frame.width + F64(margin)} 0)">{legend(plan, layer)}</g>
     </g>
     """
@@ -89,11 +97,9 @@ fn cells(plan: Plan, layer: Layer) -> List<Html> {
 }
 
 fn sample_dots(plan: Plan, frame: Frame) -> List<Html> {
-  grid = plan.grid
   var dots = List<Html>()
   for sample in plan.samples {
-    x = (F64(sample.at.x - grid.northwest.x) / F64(grid.cell_size) + 0.5) * frame.cell_pixels
-    y = (F64(grid.northwest.y - sample.at.y) / F64(grid.cell_size) + 0.5) * frame.cell_pixels
+    (x, y) = frame.pixels(plan.grid, sample.at)
     if not (0.0 <= x <= frame.width and 0.0 <= y <= frame.height) { continue }
     tooltip = "{printf.replace_control_chars(sample.name)}: {sample.reading}"
     dots.push("""
@@ -103,6 +109,57 @@ fn sample_dots(plan: Plan, frame: Frame) -> List<Html> {
   }
 
   dots
+}
+
+// The names come last, so that no outline is drawn over one.
+fn draw_blocks(layout: Layout, frame: Frame) -> List<Html> {
+  var outlines = List<Html>(), names = List<Html>()
+  places = name_places(layout)
+  for number, block in layout.blocks {
+    points = block.outline.corners.map(corner => {
+      (x, y) = frame.pixels(layout.grid, corner)
+      "{x.to_fixed(1)},{y.to_fixed(1)}"
+    })
+
+    outlines.push("""
+      <polygon points="{points.join(" ")}" fill="none" stroke="black" stroke-linejoin="round"/>
+
+      """)
+
+    (left, top) = (places[number].0 * frame.cell_pixels, places[number].1 * frame.cell_pixels)
+    names.push("""
+      <text x="{left.to_fixed(1)}" y="{top.to_fixed(1)}" dy="4" text-anchor="middle" stroke="white" stroke-width="3" stroke-linejoin="round" paint-order="stroke">{block.name}</text>
+
+      """)
+  }
+
+  outlines + names
+}
+
+// A name goes in the middle of the run of cells that has its block's median cell. Unlike the
+// outline's center, that's always on the block's own ground. The places are measured in cells.
+fn name_places(layout: Layout) -> List<(F64, F64)> {
+  var totals = List.filled(layout.blocks.size, 0)
+  for owners in layout.owners_by_row {
+    for owner in owners {
+      if owner is some(number) { totals[number] += 1 }
+    }
+  }
+
+  var passed = List.filled(totals.size, 0), places = List.filled(totals.size, (0.0, 0.0))
+  for row, owners in layout.owners_by_row {
+    var start = 0
+    for run in owners.chunks_by(owner => owner) {
+      if run[0] is some(number) and 2 * passed[number] < totals[number] {
+        places[number] = (F64(start) + F64(run.size) / 2.0, F64(row) + 0.5)
+        passed[number] += run.size
+      }
+
+      start += run.size
+    }
+  }
+
+  places
 }
 
 fn legend(plan: Plan, layer: Layer) -> List<Html> {

@@ -1,4 +1,5 @@
-import ./fixtures { isotropic, point }
+import ./blocks
+import ./fixtures { isotropic, lattice, point }
 import ./grid { Bounds }
 import ./model { Model }
 import ./neighbors { Search }
@@ -34,4 +35,28 @@ test "a sample's dot is on its cell, unless it's off the map" {
 test "a sample's name can't add markup" {
   svg = picture("<script>&\u{1}", 30)
   expect svg.contains("&lt;script&gt;&amp;") and not svg.contains("\u{1}")
+}
+
+// The block is a U, on a grid of 4 by 4 cells that are each 130 pixels wide.
+fn picture_of_block(name: Str) -> Text {
+  rows = "0,0 30,0 30,30 20,30 20,10 10,10 10,30 0,30".words().map(corner => "{name},{corner}")
+  grid = Grid.covering(Bounds.around([point(0, 0), point(30, 30)]), 10)
+  layout = Layout(grid, blocks.parse("name,x,y\n{rows.join("\n")}"))
+  model = Model(lattice(2, 30), Variogram(isotropic(:spherical)))
+  draw(Plan(model, Search { radius: 99, fewest: 1, most: 9 }, grid, 25.0, layout))
+}
+
+test "each panel has the outline, and its name on the block and not in its bay" {
+  svg = picture_of_block("Syrah")
+  expect svg.count(
+    `<polygon points="65.0,455.0 455.0,455.0 455.0,65.0 325.0,65.0 325.0,325.0 195.0,325.0 195.0,65.0 65.0,65.0"`
+  ) == 3
+  expect svg.lines().count(
+    line => line.starts_with(`<text x="325.0" y="325.0"`) and line.ends_with(">Syrah</text>")
+  ) == 3
+}
+
+test "a block's name can't add markup" {
+  svg = picture_of_block("<script>&\u{1}\u{ffff}")
+  expect svg.contains("&lt;script&gt;&amp;") and not svg.contains(each("\u{1}", "\u{ffff}"))
 }
