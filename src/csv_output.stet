@@ -1,11 +1,12 @@
 // Writes a plan as CSV, with a row for each cell. Only a block's name can need quotes.
+import ./dosing { Dosing }
 import ./geometry { Point, format_length }
 import ./numbers { format_amount }
 import ./plan { Cell, Plan }
 
-pub fn write<E>(plan: Plan, add: fn([u8]) fails E) {
+pub fn write<E>(plan: Plan, dosing: Dosing?, add: fn([u8]) fails E) {
   // Each cell gets one row, in order, and is given with its own center and block.
-  claim before write_row(_, center, cell, block, _) {
+  claim before write_row(_, _, center, cell, block, _) {
     write_row.calls.size < plan.cells.size
       and center == plan.grid.center(write_row.calls.size)
       and identical(cell, plan.cells[write_row.calls.size])
@@ -16,9 +17,10 @@ pub fn write<E>(plan: Plan, add: fn([u8]) fails E) {
 
   add("x,y,status,estimate,variance,shortfall")
   if plan.layout is not none { add(",block") }
+  if dosing is not none { add(",rate") }
   add("\n")
   for index, cell in plan.cells {
-    write_row(plan, plan.grid.center(index), cell, block_name(plan, index), add)
+    write_row(plan, dosing, plan.grid.center(index), cell, block_name(plan, index), add)
   }
 }
 
@@ -29,7 +31,14 @@ fn block_name(plan: Plan, index: Int) -> Str? {
   layout.blocks[number].name
 }
 
-fn write_row<E>(plan: Plan, center: Point, cell: Cell, block: Str?, add: fn([u8]) fails E) {
+fn write_row<E>(
+  plan: Plan,
+  dosing: Dosing?,
+  center: Point,
+  cell: Cell,
+  block: Str?,
+  add: fn([u8]) fails E,
+) {
   add("{format_length(center.x)},{format_length(center.y)},")
   match cell {
     :estimated(prediction) => {
@@ -41,6 +50,10 @@ fn write_row<E>(plan: Plan, center: Point, cell: Cell, block: Str?, add: fn([u8]
   }
 
   if block is some(name) { add(",{quote(name)}") }
+  if dosing is some(rule) {
+    add(if rule.for_cell(plan, cell) is some(given) { ",{given.rate}" } else { "," })
+  }
+
   add("\n")
 }
 

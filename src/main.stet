@@ -6,6 +6,7 @@ import cli
 import io
 import ./blocks { BadBlocks, Block }
 import ./csv_output
+import ./dosing { Dosing }
 import ./first_row
 import ./grid { Bounds, Grid, TooManyCells }
 import ./kriging { NegativeVariance }
@@ -112,9 +113,9 @@ fn looks_like_samples(path: Path) -> Bool {
   samples.are_sample_headings(first_row.find(() => file.read_line()))
 }
 
-fn write<E>(planned: Plan, format: Format, add: fn([u8]) fails E) {
+fn write<E>(planned: Plan, rule: Dosing?, format: Format, add: fn([u8]) fails E) {
   match format {
-    :csv => csv_output.write(planned, add)
+    :csv => csv_output.write(planned, rule, add)
     :text => text_output.write(planned, add)
     :svg => add(svg_output.draw(planned))
   }
@@ -128,7 +129,7 @@ fn stop(exit_code: u8, message: Str) -> u8 {
 fn main() -> u8 {
   // Nothing is written unless the samples and the model were accepted, for every cell.
   claim before io.save_or_print(_, _) { make_plan returned _ }
-  claim before write(written, _, _) { last make_plan returned made and identical(made, written) }
+  claim before write(written, _, _, _) { last make_plan returned made and identical(made, written) }
 
   // A file is only saved to once it has been found not to be the one that was read.
   claim before io.save_or_print(out, _) {
@@ -178,7 +179,10 @@ fn main() -> u8 {
     }
   }
 
-  io.save_or_print(options.out?.path(), add => write(planned, options.format, add)) catch error {
+  io.save_or_print(
+    options.out?.path(),
+    add => write(planned, options.dosing(), options.format, add),
+  ) catch error {
     return stop(exit_output_lost, "the map wasn't written: {error.unquoted()}")
   }
 

@@ -636,3 +636,45 @@ test "a cell outside the blocks isn't kriged, so it can't refuse the model" with
     expect run_command("in --blocks blocks {model} --cell 71 --target 9").exit_code == exit_code
   })
 }
+
+test "a rate is the need rounded up to a step, and then cut to the maximum" with scenarios {
+  rows = "S0,0,0,140.1\nS1,10,0,140.09\nS2,20,0,129.9\nS3,30,0,100\nS4,40,0,150.29\nS5,50,0,150.3\n"
+  with_blocks(rows, [("Row", "-4,-4 64,-4 64,4 -4,4")], () => {
+    rates = "--target 150.3 --dose 5 --rate-step 17 --max-rate 110"
+    result = run_command("in --blocks blocks {spherical} {rates}")
+    expect result.exit_code == 0 and result.stdout == """
+      x,y,status,estimate,variance,shortfall,block,rate
+      0,0,estimated,140.1,0,10.2,Row,51
+      10,0,estimated,140.09,0,10.21,Row,68
+      20,0,estimated,129.9,0,20.4,Row,102
+      30,0,estimated,100,0,50.3,Row,110
+      40,0,estimated,150.29,0,0.01,Row,17
+      50,0,estimated,150.3,0,0,Row,0
+      60,0,unsupported:outside_sampled_area,,,,Row,
+
+      """
+  })
+}
+
+test "the step is 1 by default, and a cell outside the blocks has no rate" with scenarios {
+  with_blocks(four_samples, [("West", ell)], () => {
+    expect run_command("in --blocks blocks {spherical} --dose 2 --max-rate 99").stdout
+      .contains("\n0,10,estimated,116.639,126.871,33.3609,West,67\n10,10,outside_blocks,,,,,\n")
+  })
+}
+
+test "the options for rates have to be in range, and to come together" with scenarios {
+  (options, explanation) = each(
+    ("--dose 2 --max-rate 9", "--dose needs both --blocks and --max-rate"),
+    ("--blocks blocks --dose 2", "--dose needs both --blocks and --max-rate"),
+    ("--blocks blocks --max-rate 9", "--max-rate needs --dose"),
+    ("--blocks blocks --rate-step 1", "--rate-step needs --dose"),
+    ("--blocks blocks --max-rate 9 --dose 0", "has to be above 0"),
+    ("--blocks blocks --max-rate 9 --dose 1000000.1", "at most 1000000"),
+    ("--blocks blocks --max-rate 9 --dose nan", "--dose"),
+    ("--blocks blocks --dose 2 --max-rate 0", "from 1 to 100000"),
+    ("--blocks blocks --dose 2 --max-rate 9.5", "has to be an integer"),
+    ("--blocks blocks --dose 2 --max-rate 9 --rate-step 100001", "from 1 to 100000"),
+  )
+  with_blocks(four_samples, [("West", ell)], () => expect_refused(options, explanation))
+}

@@ -1,0 +1,42 @@
+// Turns a cell's shortfall into a rate of product, in kilograms per hectare.
+import ./plan { Cell, Plan }
+
+pub type Dose = F64 where 0.0 < it <= 1e6, "has to be above 0, and at most 1000000"
+pub type RateSetting = Int where 1 <= it <= 100_000, "has to be from 1 to 100000"
+pub type Rate = Int where 0 <= it <= 100_000
+
+pub data Dosing { dose: Dose, step: RateSetting, max_rate: RateSetting }
+
+// It's capped if the maximum really lowered it.
+pub data Prescription { rate: Rate, is_capped: Bool }
+
+// A need that's over a multiple of the step by less than this share of itself isn't rounded up.
+const rounding_allowance = 1e-9
+
+pub fn Dosing.for_cell(self, plan: Plan, cell: Cell) -> Prescription? {
+  claim (result is none) == (cell is not :estimated(_))
+
+  // A cell gets product just when it's short, and never above the maximum.
+  claim if cell is :estimated(prediction) and result is some(given) {
+    (given.rate > 0) == (prediction.estimate < plan.target) and given.rate <= @max_rate
+  }
+
+  :estimated(prediction) = cell else return none
+  @for_shortfall(plan.shortfall(prediction))
+}
+
+fn Dosing.for_shortfall(self, shortfall: F64) -> Prescription {
+  claim (result.rate > 0) == (shortfall > 0.0) and result.rate <= @max_rate
+  claim if result.is_capped { result.rate == @max_rate } else { result.rate % @step == 0 }
+
+  wanted = if shortfall > 0.0 { @steps_to_meet(shortfall * @dose) * @step } else { 0 }
+  Prescription { rate: min(wanted, @max_rate), is_capped: wanted > @max_rate }
+}
+
+fn Dosing.steps_to_meet(self, need: F64) -> Int {
+  whole = (need / F64(@step)).floor()
+  steps = if need - whole * F64(@step) < rounding_allowance * need { whole } else { whole + 1.0 }
+
+  // The count may be too large for an Int, but all that are over the maximum are cut alike.
+  steps.to_int_clamped(1, @max_rate + 1)
+}
