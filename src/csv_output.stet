@@ -1,7 +1,8 @@
-// Writes a plan as CSV, with a row for each cell. Only a block's name can need quotes.
+// Writes a plan as CSV, with a row for each cell, or an order, with one for each block.
 import ./dosing { Dosing }
 import ./geometry { Point, format_length }
 import ./numbers { format_amount }
+import ./order { Order }
 import ./plan { Cell, Plan }
 
 pub fn write<E>(plan: Plan, dosing: Dosing?, add: fn([u8]) fails E) {
@@ -57,7 +58,16 @@ fn write_row<E>(
   add("\n")
 }
 
-// A name has no line breaks.
+pub fn write_order<E>(order: Order, add: fn([u8]) fails E) {
+  add("block,hectares,unsupported_ha,short_ha,capped_ha,kilograms\n")
+  for number, tally in order.tallies {
+    counts = [tally.cells, tally.unsupported, tally.short, tally.capped]
+    areas = counts.map(cells => format_amount(order.hectares(cells)))
+    add("{quote(order.names[number])},{areas.join(",")},{order.kilograms(tally)}\n")
+  }
+}
+
+// Only a block's name can need quotes, and it has no line breaks.
 fn quote(name: Str) -> Text {
   if name.has(',') or name.has('"') { `"` + name.replace(`"`, `""`) + `"` } else { name }
 }

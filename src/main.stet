@@ -6,13 +6,13 @@ import cli
 import io
 import ./blocks { BadBlocks, Block }
 import ./csv_output
-import ./dosing { Dosing }
 import ./first_row
 import ./grid { Bounds, Grid, TooManyCells }
 import ./kriging { NegativeVariance }
 import ./layout { EmptyBlock, Layout }
 import ./model { Model, Refusal }
 import ./options { Format, Options }
+import ./order { Order }
 import ./plan { Plan }
 import ./samples { BadFile, Sample }
 import ./summary
@@ -113,11 +113,12 @@ fn looks_like_samples(path: Path) -> Bool {
   samples.are_sample_headings(first_row.find(() => file.read_line()))
 }
 
-fn write<E>(planned: Plan, rule: Dosing?, format: Format, add: fn([u8]) fails E) {
+fn write<E>(planned: Plan, ordered: Order?, format: Format, add: fn([u8]) fails E) {
   match format {
-    :csv => csv_output.write(planned, rule, add)
+    :csv => csv_output.write(planned, ordered?.dosing, add)
     :text => text_output.write(planned, add)
     :svg => add(svg_output.draw(planned))
+    :order => csv_output.write_order(ordered else panic("it's refused without --dose"), add)
   }
 }
 
@@ -179,13 +180,14 @@ fn main() -> u8 {
     }
   }
 
+  ordered = options.dosing().map(dosing => Order(planned, dosing))
   io.save_or_print(
     options.out?.path(),
-    add => write(planned, options.dosing(), options.format, add),
+    add => write(planned, ordered, options.format, add),
   ) catch error {
     return stop(exit_output_lost, "the map wasn't written: {error.unquoted()}")
   }
 
-  io.print_error(summary.describe(planned).join("\n"))
+  io.print_error(summary.describe(planned, ordered).join("\n"))
   0
 }

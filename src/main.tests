@@ -426,10 +426,17 @@ test "--out keeps a file just when it's headed name, x and y" (seed: u32) with s
   })
 }
 
+// An order needs blocks and a dose, so it's given a block around all the cells from 0 to 20.
+fn ask_for(format: Format) -> Text {
+  if format != :order { return "--format {format.name}" }
+  write_file("all", "name,x,y\nAll,0,0\nAll,21,0\nAll,21,21\nAll,0,21\n")
+  "--format order --blocks all --dose 1 --max-rate 100"
+}
+
 test "an earlier map is replaced, whatever its format" with scenarios {
   format = each(Format.all)
   with_tool(() => {
-    expect run_command("in {settings} --format {format.name} -o map").exit_code == 0
+    expect run_command("in {settings} {ask_for(format)} -o map").exit_code == 0
     write_file("in", "name,x,y,value\nA,0,0,100\nB,10,0,120\nC,0,10,140\nE,10,10,160\n")
     result = run_command("in {spherical} -o map")
     expect result.exit_code == 0 and result.stdout == ""
@@ -456,12 +463,18 @@ test "wild estimates are given as they are, with a warning in every format" with
 
       """
     for format in Format.all {
-      result = run_command("in {gaussian} --format {format.name}")
+      result = run_command("in {gaussian} {ask_for(format)}")
+      product = if format == :order {
+        "Product: 2 kg, leaving out 0.03 ha that's unsupported\n"
+      } else {
+        ""
+      }
+
       expect result.exit_code == 0
       expect result.stderr.ends_with("""
         Short of the target of 150: 2, by up to 75.79
         Warning: 3 estimates are far outside the readings, which run from 180 to 200. A larger --nugget or another --shape may help.
-
+        {product}
         """)
     }
   })
@@ -608,7 +621,7 @@ test "with blocks, --bounds is refused and never advised" with scenarios {
 
 test "--out keeps the blocks, and replaces a result that was made from them" with scenarios {
   with_blocks(four_samples, [("name", whole)], () => {
-    command = "in --blocks blocks {spherical}"
+    command = "in --blocks blocks {spherical} --dose 2 --max-rate 99"
     given = read_file("blocks")
     expect run_command("{command} -o ./blocks")
       == CommandResult { exit_code: 2, stderr: "krige: --out would overwrite the blocks\n" }
@@ -642,6 +655,7 @@ test "a rate is the need rounded up to a step, and then cut to the maximum" with
   with_blocks(rows, [("Row", "-4,-4 64,-4 64,4 -4,4")], () => {
     rates = "--target 150.3 --dose 5 --rate-step 17 --max-rate 110"
     result = run_command("in --blocks blocks {spherical} {rates}")
+    expect result.stderr.ends_with("Product: 4 kg, leaving out 0.01 ha that's unsupported\n")
     expect result.exit_code == 0 and result.stdout == """
       x,y,status,estimate,variance,shortfall,block,rate
       0,0,estimated,140.1,0,10.2,Row,51
@@ -669,6 +683,7 @@ test "the options for rates have to be in range, and to come together" with scen
     ("--blocks blocks --dose 2", "--dose needs both --blocks and --max-rate"),
     ("--blocks blocks --max-rate 9", "--max-rate needs --dose"),
     ("--blocks blocks --rate-step 1", "--rate-step needs --dose"),
+    ("--blocks blocks --format order", "--format order needs --dose"),
     ("--blocks blocks --max-rate 9 --dose 0", "has to be above 0"),
     ("--blocks blocks --max-rate 9 --dose 1000000.1", "at most 1000000"),
     ("--blocks blocks --max-rate 9 --dose nan", "--dose"),
@@ -677,4 +692,85 @@ test "the options for rates have to be in range, and to come together" with scen
     ("--blocks blocks --dose 2 --max-rate 9 --rate-step 100001", "from 1 to 100000"),
   )
   with_blocks(four_samples, [("West", ell)], () => expect_refused(options, explanation))
+}
+
+// Returns the order's rows, without its heading, and the summary's last line.
+fn order_for(options: Str) -> (Text, Text) {
+  result = run_command("in --blocks blocks {options} --format order")
+  heading = "block,hectares,unsupported_ha,short_ha,capped_ha,kilograms\n"
+  expect result.exit_code == 0 and result.stdout.starts_with(heading)
+  for format in Format.all {
+    expect run_command("in --blocks blocks {options} --format {format.name}").stderr
+      == result.stderr
+  }
+
+  (result.stdout.trim_prefix(heading), result.stderr.lines().last() else "")
+}
+
+test "ground that two blocks share is ordered for once" with scenarios {
+  rows = """
+    A,512300,4251000,100
+    B,512380,4251000,150
+    C,512300,4251060,135
+    D,512380,4251060,190
+    E,512340,4251030,120
+    """
+  outlines: List<(Text, Text)> = [
+    ("Upper", "512300,4251000 512360,4251060 512300,4251060"),
+    ("Lower", "512300,4251000 512360,4251000 512360,4251060"),
+    ("East", "512350,4251000 512400,4251000 512400,4251060 512350,4251060"),
+  ]
+  with_blocks(rows, outlines, () => {
+    expect order_for("{spherical} --range 120 --nugget 20 --dose 4.5 --rate-step 25 --max-rate 150")
+      == (
+        "Upper,0.15,0,0.15,0.05,19\nLower,0.21,0,0.21,0.09,27\nEast,0.24,0.06,0.07,0,4\n",
+        "Product: 50 kg, leaving out 0.06 ha that's unsupported",
+      )
+  })
+}
+
+test "kilograms are exact, and rounded up once for each block" with scenarios {
+  outlines: List<(Text, Text)> = [
+    ("Square", "0,0 100,0 100,100 0,100"),
+    ("Strip", "100,0 110,0 110,30 100,30"),
+    ("Nook", "110,0 120,0 120,20 110,20"),
+  ]
+  with_blocks("A,0,0,140\nB,200,0,140\nC,0,100,140\nD,200,100,140\n", outlines, () => {
+    expect order_for("{spherical} --range 300 --dose 7 --max-rate 70")
+      == (
+        "Square,1,0,1,0,70\nStrip,0.03,0,0.03,0,3\nNook,0.02,0,0.02,0,2\n",
+        "Product: 75 kg, leaving out 0 ha that's unsupported",
+      )
+  })
+}
+
+test "only the blocks' wild estimates are counted, and the product comes after them"
+    with scenarios {
+  with_blocks("A,0,0,200\nB,1,0,180\nC,20,0,190\nD,0,20,190\n", [("Ell", ell)], () => {
+    options = "{gaussian} --dose 2 --max-rate 100"
+    expect order_for(options)
+      == ("Ell,0.03,0,0.01,0.01,1\n", "Product: 1 kg, leaving out 0 ha that's unsupported")
+    expect run_command("in --blocks blocks {options} --format order").stderr
+      .contains("Warning: 2 estimates are far outside the readings")
+  })
+}
+
+test "a block that needs nothing still has its row, with its name quoted" with scenarios {
+  with_blocks(four_samples, [(`"12"" rows"`, ell)], () => {
+    expect order_for("{spherical} --target 50 --dose 2 --max-rate 100")
+      == (`"12"" rows",0.03,0,0,0,0` + "\n", "Product: 0 kg, leaving out 0 ha that's unsupported")
+  })
+}
+
+test "the largest block and the smallest get their exact kilograms" with scenarios {
+  (reach, row) = each(
+    ("1000000000", "A,4e+14,0,4e+14,4e+14,40000000000000000000\n"),
+    ("0.000001", "A,4e-16,0,4e-16,4e-16,1\n"),
+  )
+  corners = "-R,-R R,-R R,R -R,R".replace("R", reach)
+  rows = "0,0 {corners}".words().map(place => "S,{place},1\n").join("")
+  with_blocks(rows, [("A", corners)], () => {
+    scale = "--cell {reach} --range {reach} --min-neighbors 1"
+    expect order_for("{spherical} {scale} --dose 1000000 --max-rate 100000").0 == row
+  })
 }

@@ -7,7 +7,7 @@ import ./neighbors { Count, Search }
 import ./samples { Amount }
 import ./variogram { Azimuth, Nugget, Parameters, Shape, Sill }
 
-pub type Format = csv | text | svg
+pub type Format = csv | text | svg | order
 
 // Maps a soil nutrient by ordinary kriging. SAMPLES is a CSV file with the columns name, x (east),
 // y (north) and the nutrient. Distances are in the unit of x and y, which has to be metres
@@ -31,7 +31,7 @@ pub data Options {
   dose: Dose?,                // kg of product per hectare for each unit of shortfall
   rate_step: RateSetting?,    // round each rate up to a multiple of this (default: 1)
   max_rate: RateSetting?,     // the most product to spread, in kg per hectare
-  format: Format = :csv,      // a table of every cell, or maps
+  format: Format = :csv,      // a table of every cell, maps, or the product for each block
   out: cli.File?,             // where to save the result (default: standard output)
 }
   where nugget <= sill, "--nugget can't be above --sill, which includes it",
@@ -42,7 +42,8 @@ pub data Options {
     dose is none or (blocks is not none and max_rate is not none),
     "--dose needs both --blocks and --max-rate",
     max_rate is none or dose is not none, "--max-rate needs --dose",
-    rate_step is none or dose is not none, "--rate-step needs --dose"
+    rate_step is none or dose is not none, "--rate-step needs --dose",
+    format != :order or dose is not none, "--format order needs --dose"
 
 pub Options is cli.Cli {
   samples as "SAMPLES",

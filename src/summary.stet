@@ -1,10 +1,11 @@
 // Sums up a plan in a few lines.
 import ./geometry { format_length }
 import ./numbers { format_amount }
+import ./order { Order }
 import ./plan { Plan }
 import ./readings { Readings }
 
-pub fn describe(plan: Plan) -> List<Text> {
+pub fn describe(plan: Plan, order: Order?) -> List<Text> {
   // Wild estimates always bring the warning, right after the line on the target.
   claim if count_wild(plan) > 0 { result.get(5) == wild_warning(plan, count_wild(plan)) }
 
@@ -54,7 +55,13 @@ pub fn describe(plan: Plan) -> List<Text> {
     )
   }
 
+  if order is some(ordered) { lines.push(product_line(ordered)) }
   lines
+}
+
+fn product_line(order: Order) -> Text {
+  left_out = format_amount(order.hectares(order.tallies.sum(tally => tally.unsupported)))
+  "Product: {order.total_kilograms()} kg, leaving out {left_out} ha that's unsupported"
 }
 
 fn count_wild(plan: Plan) -> Int {
