@@ -4,7 +4,9 @@
 It shares no method with the program: it solves the variogram form of the equations by Gaussian
 elimination, finds the sampled area from the samples' bearings, and judges a model by its
 eigenvalues. Here a position is a whole number of millionths, so that ties and edges are exact.
+It finds a cell's block by really moving its center by the two hairs, and looking north.
 """
+import csv
 import math
 import os
 import random
@@ -128,12 +130,55 @@ def expected_cell(options, readings, cell):
     return "estimated", [estimate, variance, max(options["target"] - estimate, 0)]
 
 
+def sides(corners):
+    """A repeated corner only makes a side of no length."""
+    return [(a, b) for a, b in zip(corners, corners[1:] + corners[:1]) if a != b]
+
+
+def shared_points(first, second):
+    """Returns 0, 1 or infinity, by solving for how far along each side they meet."""
+    (a, b), (c, d) = first, second
+    r, s, gap = [(to[0] - start[0], to[1] - start[1]) for start, to in ((a, b), (c, d), (a, c))]
+    cross = lambda u, v: u[0] * v[1] - u[1] * v[0]
+    if cross(r, s):
+        return int(all(0 <= Fraction(cross(gap, side), cross(r, s)) <= 1 for side in (r, s)))
+    start, end = max(min(first), min(second)), min(max(first), max(second))
+    return 0 if cross(gap, r) or start > end else 1 if start == end else math.inf
+
+
+def is_simple(corners):
+    ring = sides(corners)
+    return len(ring) >= 3 and all(
+        shared_points(ring[i], ring[j]) == (j - i in (1, len(ring) - 1))
+        for j in range(len(ring))
+        for i in range(j)
+    )
+
+
+def expected_block(blocks, cell):
+    x, y = cell[0] + Fraction(1, 10**20), cell[1] + Fraction(1, 10**40)
+    for name, corners in blocks.items():
+        winding = sum(
+            1 if ax < bx else -1
+            for (ax, ay), (bx, by) in sides(corners)
+            if min(ax, bx) < x < max(ax, bx) and ay + (by - ay) * (x - ax) / (bx - ax) > y
+        )
+        if winding:
+            return name
+    return ""
+
+
+def uncut_rate(options, shortfall):
+    need, step = Fraction(shortfall) * Fraction(options["dose"]), options.get("rate-step", 1)
+    return step * (need // step if need % step < need / 10**9 else math.ceil(need / step))
+
+
 def expected_grid(options, places):
     """Returns the centers' x from west to east, and their y from north to south."""
     if "bounds" in options:
         west, south, east, north = map(millionths, options["bounds"].split(","))
     else:
-        xs, ys = zip(*places)
+        xs, ys = zip(*(sum(options["blocks"].values(), []) if "blocks" in options else places))
         west, south, east, north = min(xs), min(ys), max(xs), max(ys)
 
     def centers(low, high):
@@ -150,16 +195,27 @@ def run(samples, options):
         for index, ((x, y), reading) in enumerate(samples):
             file.write(f"S{index},{spell(x)},{spell(y)},{reading}\n")
 
+    if "blocks" in options:
+        with open("blocks.csv", "w", newline="") as file:
+            writer = csv.writer(file)
+            writer.writerow(["name", "x", "y"])
+            for name, corners in options["blocks"].items():
+                writer.writerows([name, spell(x), spell(y)] for x, y in corners)
+        options = {**options, "blocks": "blocks.csv"}
+
     command = [os.environ["PROGRAM"], "survey.csv"] + [f"--{k}={v}" for k, v in options.items()]
     return subprocess.run(command, capture_output=True, text=True)
 
 
-def check_rows(printed, cells):
+def check_rows(printed, cells, extras):
+    """`extras` has each cell's text in any further columns."""
     heading, *rows = printed.splitlines()
-    assert heading == "x,y,status,estimate,variance,shortfall", heading
+    assert heading == ",".join(["x,y,status,estimate,variance,shortfall", *extras]), heading
     assert len(rows) == len(cells), (len(rows), len(cells))
     for row, ((x, y), (status, amounts)) in zip(rows, cells.items()):
-        fields = row.split(",")
+        [all_fields] = csv.reader([row])
+        fields, rest = all_fields[:6], all_fields[6:]
+        assert rest == [column[x, y] for column in extras.values()], row
         assert len(fields) == 6 and fields[:3] == [spell(x), spell(y), status], (row, x, y, status)
         if amounts is None:
             assert fields[3:] == ["", "", ""], row
@@ -170,9 +226,30 @@ def check_rows(printed, cells):
         seen[status] += 1
 
 
+def check_order(result, options, cells, owners):
+    area = Fraction(millionths(options["cell"]), 100 * UNIT) ** 2
+    hectares = lambda count: f"{float(count * area):g}"
+    rows = [["block", "hectares", "unsupported_ha", "short_ha", "capped_ha", "kilograms"]]
+    total = left_out = 0
+    for name in options["blocks"]:
+        own = [amounts for at, (_, amounts) in cells.items() if owners[at] == name]
+        uncut = [uncut_rate(options, amounts[2]) for amounts in own if amounts and amounts[2] > 0]
+        capped = sum(rate > options["max-rate"] for rate in uncut)
+        kilograms = math.ceil(sum(min(rate, options["max-rate"]) * area for rate in uncut))
+        counts = [len(own), own.count(None), len(uncut), capped]
+        rows.append([name, *map(hectares, counts), str(kilograms)])
+        total, left_out = total + kilograms, left_out + own.count(None)
+        seen["a block that's partly capped"] += 0 < capped < len(uncut)
+
+    assert list(csv.reader(result.stdout.splitlines())) == rows, (result.stdout, rows)
+    product = f"\nProduct: {total} kg, leaving out {hectares(left_out)} ha that's unsupported\n"
+    assert result.stderr.endswith(product), (result.stderr, product)
+
+
 def expected_maps(cells):
     """Returns the symbols that each cell may have, in each of the three maps."""
     marks = {"unsupported:outside_sampled_area": ".", "unsupported:too_few_neighbors": "?"}
+    marks["outside_blocks"] = "~"
     estimated = {at: amounts for at, (_, amounts) in cells.items() if amounts}
     shortfalls = {at: amounts[2] for at, amounts in estimated.items() if amounts[2] > 0}
     estimates = {at: amounts[0] for at, amounts in estimated.items()}
@@ -208,6 +285,7 @@ def svg_maps(printed, columns, rows):
         colors = [key.get("fill") for key in legend.findall("{*}rect")]
         meanings = [label.text for label in legend.findall("{*}text")]
         marks = {"none:": "-", "unsupported: too few": "?", "unsupported: outside": "."}
+        marks["outside the blocks"] = "~"
         bands, symbols = iter("12345"), {}
         for color, meaning in zip(colors, meanings):
             special = [mark for start, mark in marks.items() if meaning.startswith(start)]
@@ -247,7 +325,7 @@ def check_warnings(summary, samples, cells):
     wild = f"far outside the readings, which run from {low:g} to {high:g}"
     expected = warning(above + below, f"{wild}. A larger --nugget or another --shape")
     expected += warning(negative, "below zero, which overstates the shortfall. A larger --nugget")
-    target, *warnings = summary.splitlines()[4:]
+    target, *warnings = summary[4:]
     assert target.startswith("Short of the target" if estimates else "Warning: no cell"), summary
     assert warnings == expected, (warnings, expected)
 
@@ -264,8 +342,24 @@ def check_refusal(result, explanation):
     seen[explanation] += 1
 
 
+def check_block_refusal(result, name, kind):
+    assert result.returncode == 2 and result.stdout == "", result
+    assert f'block "{name}"' in result.stderr and kind in result.stderr, (name, result)
+    seen[kind] += 1
+
+
 def compare(samples, given):
     options, readings, result = with_defaults(given), dict(samples), run(samples, given)
+    blocks = options.get("blocks", {})
+    if any(max(map(abs, at)) > 10**9 * UNIT for corners in blocks.values() for at in corners):
+        assert result.returncode == 2 and "has to be a number from" in result.stderr, result
+        return
+
+    for name, corners in blocks.items():
+        if not is_simple(corners):
+            check_block_refusal(result, name, "the outline of")
+            return
+
     disputed = {at for at, reading in samples if readings[at] != reading}
     if disputed:
         check_refusal(result, "samples at one location disagree")
@@ -273,6 +367,13 @@ def compare(samples, given):
         guilty = [(f"S{i}", str(i + 2)) for i, (at, _) in enumerate(samples) if at in disputed]
         assert named == sorted(guilty), result.stderr
         return
+
+    xs, ys = expected_grid(options, readings)
+    owners = {(x, y): expected_block(blocks, (x, y)) for y in ys for x in xs}
+    for name in blocks:
+        if name not in owners.values():
+            check_block_refusal(result, name, "gets no cell")
+            return
 
     sill = options["sill"]
     correlations = [[1 - variogram(options, a, b) / sill for b in readings] for a in readings]
@@ -283,8 +384,11 @@ def compare(samples, given):
         seen["an eigenvalue just under the margin"] += least > 5e-10
         return
 
-    xs, ys = expected_grid(options, readings)
-    cells = {(x, y): expected_cell(options, readings, (x, y)) for y in ys for x in xs}
+    outside = ("outside_blocks", None)
+    cells = {
+        at: outside if blocks and not name else expected_cell(options, readings, at)
+        for at, name in owners.items()
+    }
     for (x, y), (_, amounts) in cells.items():
         if amounts and amounts[1] < 0:
             check_refusal(result, "it gives a negative variance")
@@ -295,17 +399,27 @@ def compare(samples, given):
     seen["samples that agree"] += len(readings) < len(samples)
     seen["a map"] += 1
     assert result.returncode == 0, result.stderr
-    check_rows(result.stdout, cells)
+    extras, summary = {"block": owners} if blocks else {}, result.stderr.splitlines()
+    if "dose" in options:
+        extras["rate"] = {
+            at: str(min(uncut_rate(options, amounts[2]), options["max-rate"])) if amounts else ""
+            for at, (_, amounts) in cells.items()
+        }
+        order = run(samples, {**given, "format": "order"})
+        assert order.stderr == result.stderr, order.stderr
+        check_order(order, options, cells, owners)
+        summary.pop()
+    check_rows(result.stdout, cells, extras)
 
     count = Counter(status for status, _ in cells.values())
-    assert result.stderr.splitlines()[:4] == [
+    assert summary[:4] == [
         f"Sampled locations: {len(readings)}",
         f"Cells: {len(xs)} by {len(ys)}, each {options['cell']} wide",
         f"Estimated: {count['estimated']}",
         f"Unsupported: {count['unsupported:outside_sampled_area']} outside the sampled area, "
         f"{count['unsupported:too_few_neighbors']} with too few samples nearby",
     ], result.stderr
-    check_warnings(result.stderr, samples, cells)
+    check_warnings(summary, samples, cells)
 
     text, svg = (run(samples, {**given, "format": form}) for form in ("text", "svg"))
     assert text.stderr == svg.stderr == result.stderr, (text.stderr, svg.stderr)
@@ -413,6 +527,26 @@ def overshooting(seed, rng):
     return samples, options
 
 
+def in_blocks(seed, rng):
+    """Outlines may overlap, be concave or be faulty, and many of their sides run through centers."""
+    samples, options = [scattered, lattice, overshooting][seed % 3](seed, rng)
+    options.pop("bounds", None)
+    options["blocks"], step = {}, millionths(options["cell"]) // rng.choice([1, 2])
+    for name in rng.sample(["West", 'Syrah, "old"', "<3 & 4>"], rng.randint(1, 3)):
+        x, y = (position // step for position in rng.choice(samples)[0])
+        offsets = [(rng.randint(-4, 4), rng.randint(-4, 4)) for _ in range(rng.randint(3, 9))]
+        if rng.random() < 0.85:
+            offsets.sort(key=lambda offset: math.atan2(*offset), reverse=rng.random() < 0.5)
+        offsets += offsets[: rng.randint(0, 1)]
+        options["blocks"][name] = [((x + u) * step, (y + v) * step) for u, v in offsets]
+
+    if rng.random() < 0.8:
+        options.update({"dose": rng.uniform(1, 9), "max-rate": rng.randint(10, 120)})
+        if rng.random() < 0.7:
+            options["rate-step"] = rng.randint(1, 25)
+    return samples, options
+
+
 def check(draw, seeds, at_least):
     seen.clear()
     for seed in range(seeds):
@@ -438,3 +572,6 @@ check(nearly_singular, 60, dict.fromkeys(MARGINS, 10))
 
 WILD = ["wild, only above", "wild, only below", "wild and below zero"]
 check(overshooting, 120, dict.fromkeys(WILD + ["outside, but not wild", "equal readings"], 5))
+
+BLOCKS = ["outside_blocks", "the outline of", "gets no cell", "a block that's partly capped"]
+check(in_blocks, 300, dict.fromkeys(STATUSES + BLOCKS, 10))
