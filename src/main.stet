@@ -67,7 +67,11 @@ fn make_plan(options: Options, given: [Sample], outlined: [Block]) -> Plan {
 }
 
 fn default_bounds(sampled: [Sample], outlined: [Block]) -> Bounds {
-  claim if outlined.is_empty() { result == Bounds.around(sampled.map(sample => sample.at)) }
+  claim if outlined.is_empty() {
+    result == Bounds.around(sampled.map(sample => sample.at))
+  } else {
+    result == Bounds.around(outlined.flat_map(block => block.outline.corners))
+  }
 
   // No block is cut short.
   claim every block in outlined {
@@ -132,10 +136,18 @@ fn main() -> u8 {
   claim before io.save_or_print(_, _) { make_plan returned _ }
   claim before write(written, _, _, _) { last make_plan returned made and identical(made, written) }
 
-  // A file is only saved to once it has been found not to be the one that was read.
+  // Any order that's written is the one for that plan.
+  claim before write(written, given, _, _) {
+    if given is some(sent) {
+      last Order.new(from, _) returned made and identical(from, written) and identical(made, sent)
+    }
+  }
+
+  // A file is only saved to once it has been found not to be one that was read.
   claim before io.save_or_print(out, _) {
     if out is some(path) {
-      last io.read_text(input, _) returned _ and io.is_same_file(input, path) returned false
+      io.read_text returned _
+        and every io.read_text(input, _) returned _ { io.is_same_file(input, path) returned false }
     }
   }
 

@@ -24,6 +24,18 @@ pub type Order {
 }
 
 pub fn Order.new(plan: Plan, dosing: Dosing) -> Order {
+  claim identical(result.dosing, dosing) and result.cell_size == plan.grid.cell_size
+
+  // Each block is ordered for by its own cells' rates.
+  claim every number, tally in result.tallies {
+    tally.rates == range_list(0, plan.cells.size)
+      .sum(index => if is_in_block(plan, index, number) { rate_at(plan, dosing, index) } else { 0 })
+  }
+
+  // Between them, the blocks count no cell's rate twice, and leave none out.
+  claim result.tallies.sum(tally => tally.rates)
+    == range_list(0, plan.cells.size).sum(index => rate_at(plan, dosing, index))
+
   layout = plan.layout else panic("--dose is refused without --blocks")
   var tallies = List.filled(layout.blocks.size, Tally {})
   for index, cell in plan.cells {
@@ -35,6 +47,21 @@ pub fn Order.new(plan: Plan, dosing: Dosing) -> Order {
     names: layout.blocks.map(block => block.name),
     tallies,
     cell_size: plan.grid.cell_size,
+  }
+}
+
+spec fn is_in_block(plan: Plan, index: Int, number: Int) -> Bool {
+  0 <= index < plan.cells.size
+    and plan.layout is some(layout)
+    and layout.owner(index) is some(owner)
+    and owner == number
+}
+
+spec fn rate_at(plan: Plan, dosing: Dosing, index: Int) -> Int {
+  if plan.cells.get(index) is some(cell) and dosing.for_cell(plan, cell) is some(given) {
+    given.rate
+  } else {
+    0
   }
 }
 
@@ -55,10 +82,17 @@ pub fn Order.hectares(self, cells: Int) -> F64 {
 
 // The largest block at the highest rate is more than an Int holds.
 pub fn Order.kilograms(self, tally: Tally) -> i128 {
+  // It's enough to spread at those rates, with less than a kilogram left over.
+  claim 0
+    <= result * square_units_per_hectare - @cell_size.units * @cell_size.units * tally.rates
+    < square_units_per_hectare
+
   (@cell_area() * tally.rates + square_units_per_hectare - 1).floor_div(square_units_per_hectare)
 }
 
 pub fn Order.total_kilograms(self) -> i128 {
+  claim result == @tallies.sum(tally => @kilograms(tally))
+
   var total = i128(0)
   for tally in @tallies { total += @kilograms(tally) }
   total

@@ -11,7 +11,11 @@ pub table Flaw    | message: Str {
 data Edge { from: Point, to: Point }
 
 pub type Outline { pub readonly corners: List<Point>, edges: List<Edge>, bounds: Bounds }
-  claim @corners.size >= 3
+  claim @corners.size >= 3 and @edges.size == @corners.size
+  claim every i, edge in @edges {
+    edge.from == @corners[i] and edge.to == @corners[(i + 1) % @corners.size]
+  }
+  claim every corner in @corners { @bounds.south <= corner.y <= @bounds.north }
 
 pub fn Outline.new(points: [Point]) -> Outline {
   var corners = copy points
@@ -27,9 +31,27 @@ pub fn Outline.new(points: [Point]) -> Outline {
   Outline { corners, edges, bounds: Bounds.around(corners) }
 }
 
+// Walking east from a point that's inside, you cross the outline an odd number of times.
+pub spec fn Outline.holds(self, x: Int, y: Int) -> Bool { @edges_east_of(x, y) % 2 == 1 }
+
+pub spec fn Outline.edges_east_of(self, x: Int, y: Int) -> Int {
+  @edges.count(
+    edge => rises_east_of(edge.from, edge.to, x, y) or rises_east_of(edge.to, edge.from, x, y)
+  )
+}
+
+// The point counts as north of a corner that it's level with, and east of an edge that it's on.
+spec fn rises_east_of(low: Point, high: Point, x: Int, y: Int) -> Bool {
+  low.y.units <= y < high.y.units
+    and (x - low.x.units) * (high.y.units - low.y.units)
+      < (high.x.units - low.x.units) * (y - low.y.units)
+}
+
 // Returns each x at which the outline crosses the line a hair north of `y`, in millionths and
-// rounded up. A point at `y` is inside just when an odd number of them are greater than its x.
+// rounded up.
 pub fn Outline.crossings(self, y: Offset) -> List<Int> {
+  claim every x: i128 { count_above(result, x) == @edges_east_of(x, y.units) }
+
   if y < @bounds.south or y >= @bounds.north { return [] }
 
   var found = List<Int>()
@@ -41,8 +63,13 @@ pub fn Outline.crossings(self, y: Offset) -> List<Int> {
   found
 }
 
+pub spec fn count_above(positions: [Int], limit: Int) -> Int {
+  positions.count(position => position > limit)
+}
+
 fn crossing(low: Point, high: Point, y: Offset) -> Int {
   require low.y <= y < high.y
+  claim every x: i128 { (result > x) == rises_east_of(low, high, x, y.units) }
 
   westward = i128(low.x.units - high.x.units) * (y.units - low.y.units)
   Int(low.x.units - westward.floor_div(high.y.units - low.y.units))

@@ -21,6 +21,7 @@ pub type Plan {
 }
   claim @cells.size == @grid.columns * @grid.rows
   claim if @layout is some(blocks) { blocks.grid == @grid }
+  claim every index, cell in @cells { (cell is :outside_blocks) == not is_mapped(@layout, index) }
 
 // Without a layout of blocks, the whole grid is mapped.
 pub fn Plan.new(

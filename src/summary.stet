@@ -12,6 +12,9 @@ pub fn describe(plan: Plan, order: Order?) -> List<Text> {
   // No other plan brings it.
   claim if count_wild(plan) == 0 { wild_warning never called }
 
+  // The product comes last, after any warnings.
+  claim if order is some(ordered) { result.last() == product_line(ordered) }
+
   var estimated = 0, short = 0, negative = 0, outside = 0, sparse = 0, largest_shortfall = 0.0
   for cell in plan.cells {
     match cell {
