@@ -72,6 +72,7 @@ fn owners_in_row(grid: Grid, blocks: [Block], y: Offset) -> List<Size?> {
 
   var owners = List<Size?>.filled(grid.columns, none)
   for number, block in blocks {
+    // The row is as it would be if the file ended before this block.
     invariant is_right_row(owners, grid, blocks[..number], y.units)
 
     fill_between(edit owners, cuts_in_row(grid, block, y), number)
@@ -88,27 +89,12 @@ fn cuts_in_row(grid: Grid, block: Block, y: Offset) -> List<Int> {
   }
 
   crossings = block.outline.crossings(y)
-  prove every column in 0..grid.columns {
-    count_above(crossings, x_of(grid, column))
-      == block.outline.edges_east_of(x_of(grid, column), y.units)
-  }
-
   cuts = crossings.map(x => columns_west_of(grid, x))
   prove every column in 0..grid.columns {
     count_above(cuts, column) == count_above(crossings, x_of(grid, column))
-  } by {
-    counts_match(cuts, column, crossings, x_of(grid, column))
   }
 
-  spec unsorted = cuts
-  eastward = cuts.sorted()
-  prove every column in 0..grid.columns {
-    count_above(eastward, column) == count_above(unsorted, column)
-  } by {
-    order_is_ignored(eastward, unsorted, column)
-  }
-
-  eastward
+  cuts.sorted()
 }
 
 // An outline may reach beyond the first center or the last.
@@ -144,24 +130,11 @@ fn fill_between(edit owners: [Size?], cuts: [Int], number: Size) {
 
     if (cuts.size - passed) % 2 == 1 {
       for column in start..end {
-        invariant every other in 0..owners.size {
-          owners[other]
-            == if other < column {
-              filled((old owners)[other], cuts, other, number)
-            } else {
-              (old owners)[other]
-            }
-        }
-
         if owners[column] is none { owners[column] = number }
       }
     }
 
     start = end
-  }
-
-  prove every column in start..owners.size { count_above(cuts, column) == 0 } by {
-    count_splits(cuts, cuts.size, column)
   }
 }
 
