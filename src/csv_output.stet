@@ -40,22 +40,21 @@ fn write_row<E>(
   block: Str?,
   add: fn([u8]) fails E,
 ) {
+  var extras = ""
+  if block is some(name) { extras.add(",{quote(name)}") }
+  if dosing is some(rule) {
+    extras.add(if rule.for_cell(plan, cell) is some(given) { ",{given.rate}" } else { "," })
+  }
+
   add("{format_length(center.x)},{format_length(center.y)},")
   match cell {
     :estimated(prediction) => {
       amounts = [prediction.estimate, prediction.variance, plan.shortfall(prediction)]
-      add("estimated,{amounts.map(amount => format_amount(amount)).join(",")}")
+      add("estimated,{amounts.map(amount => format_amount(amount)).join(",")}{extras}\n")
     }
-    :unsupported(reason) => add("unsupported:{reason.name},,,")
-    :outside_blocks => add("outside_blocks,,,")
+    :unsupported(reason) => add("unsupported:{reason.name},,,{extras}\n")
+    :outside_blocks => add("outside_blocks,,,{extras}\n")
   }
-
-  if block is some(name) { add(",{quote(name)}") }
-  if dosing is some(rule) {
-    add(if rule.for_cell(plan, cell) is some(given) { ",{given.rate}" } else { "," })
-  }
-
-  add("\n")
 }
 
 pub fn write_order<E>(order: Order, add: fn([u8]) fails E) {
