@@ -1,6 +1,6 @@
 # krige
 
-Maps a vineyard's soil nutrient from scattered samples by ordinary kriging. Each cell of a grid gets an estimate, a prediction variance and its shortfall from your target, unless the samples or the model can't support one.
+Maps a vineyard's soil nutrient from scattered samples by ordinary kriging. Each cell of a grid gets an estimate, a prediction variance and its shortfall from your target, unless the samples or the model can't support one. Given your blocks, it also works out how much fertilizer to order for each.
 
 ## Running it
 
@@ -11,6 +11,8 @@ Build it with `stet build`, which writes tmp/main. Then try the made-up survey i
     tmp/main examples/north-block.csv $settings --cell 10 --format text
     tmp/main examples/north-block.csv $settings --cell 2 --format svg --out tmp/map.svg
     tmp/main examples/north-block.csv $settings --cell 5 --out tmp/plan.csv
+    tmp/main examples/north-block.csv $settings --cell 2 --blocks examples/outlines.csv \
+      --dose 4 --rate-step 10 --max-rate 150 --format order
 
 `--help` lists every option.
 
@@ -24,33 +26,42 @@ Build it with `stet build`, which writes tmp/main. Then try the made-up survey i
 
 **The result** is CSV with the columns `x,y,status,estimate,variance,shortfall`. The status is `estimated`, `unsupported:outside_sampled_area` or `unsupported:too_few_neighbors`, and an unsupported cell's last three fields are empty. The `text` and `svg` formats draw maps of the shortfall, the estimate and its uncertainty. A summary goes to standard error.
 
+**Blocks.** `--blocks` names a CSV file with the columns `name`, `x` and `y`, which is read like the samples. Consecutive rows with one name are an outline's corners, in either direction. It may be concave, but needs three corners, can't cross or touch itself, and has to get a cell. A cell belongs to the first block in the file whose outline holds its center. A center on an outline counts as lying a hair east, and a far smaller hair north. The grid covers the outlines, so `--bounds` is refused. All the samples still count, but a cell in no block isn't kriged, and has the status `outside_blocks`. The CSV gains the column `block`, and the SVG draws and names the outlines.
+
+**Rates.** `--dose` is the kilograms of product per hectare for each unit of shortfall. It needs `--blocks` and `--max-rate`, and coordinates in metres. A cell's rate is its shortfall times the dose, rounded up to a multiple of `--rate-step` (1), and then cut to `--max-rate`. A need that's over a multiple by under a billionth of itself counts as that multiple. The CSV gains the column `rate`, and the summary ends with the total product.
+
+**The order.** With `--dose`, `--format order` writes a row for each block, with the columns `block,hectares,unsupported_ha,short_ha,capped_ha,kilograms`. Areas count whole cells, so a smaller `--cell` follows the outlines more closely. Capped cells are those whose rate `--max-rate` lowered. Kilograms are the sum of rate times area, rounded up once for each block. Nothing is ordered for unsupported ground.
+
 **A wild estimate** is one that's above the file's highest reading, or below its lowest, by more than a quarter of the gap between them. It's given as it is, but the summary warns of it, since its variance can still be small. A larger `--nugget` or another `--shape` may help. Readings that are all equal never bring the warning.
 
-**`--out`** replaces an earlier map, but refuses your samples file, and any file that looks like samples: one whose first non-empty row has the headings `name`, `x` and `y`. Samples under other headings, and a shell's `>` or `>>`, aren't noticed.
+**`--out`** replaces an earlier result, but refuses your samples file, your blocks file, and any file that looks like either: one whose first non-empty row has the headings `name`, `x` and `y`. Samples under other headings, and a shell's `>` or `>>`, aren't noticed.
 
 | Exit code | Meaning |
 |-|-|
 | 0 | The result was written. |
 | 1 | Samples at one location disagree, or the model isn't positive definite. |
-| 2 | An option or the samples file is wrong. |
+| 2 | An option, the samples file or the blocks file is wrong, or a block gets no cell. |
 | 3 | The result couldn't be written. |
 
-On four cores, 2,000 samples and a million cells take about 5 seconds. Checking the model grows with the cube of the samples: 8 seconds for 5,000, and two minutes for 10,000. A cell's cost grows with the cube of its neighbors: with 500 each, 10,000 cells take 15 seconds. The largest grid, of 25 million cells, takes half a minute and 1.2 GB.
+On four cores, 2,000 samples and a million cells take about 5 seconds. Checking the model grows with the cube of the samples: 8 seconds for 5,000, and two minutes for 10,000. A cell's cost grows with the cube of its neighbors: with 500 each, 10,000 cells take 15 seconds. The largest grid, of 25 million cells, takes half a minute and 1.2 GB, or 1.4 GB with blocks if it's about square. Forty blocks of 200 corners add about a tenth of a second to a million cells.
 
 ## How sure it is
 
 **Proved**
-- If a samples file is accepted, every non-empty line below its headings has given a sample. Splitting a line into cells, reading their values, and which files are refused, are only tested.
+- If a samples file is accepted, every non-empty line below its headings has given a sample. The same reader gives a corner for each such line of a blocks file. Splitting a line into cells, reading their values, joining corners into outlines, and which files and outlines are refused, are only tested.
 - Samples are rejected just when two at one location disagree, and the rejection holds every such sample and no other. Otherwise each location is kept once, with a reading that you gave for it. Wording the message is only tested.
-- The grid's cells are centered on multiples of `--cell`, and just cover the bounds, which by default are the smallest rectangle around the samples. A grid is only refused for having too many cells.
-- Every cell of a plan is judged at its own center. It's marked as outside just when that's outside the samples' convex hull, and as having too few neighbors just when it's inside with fewer than `--min-neighbors` nearby samples. Every other cell has the estimate that kriging gives from its neighbors, and if kriging refuses one there's no plan. Measuring which samples are nearby, and kriging's arithmetic, are only tested.
+- The grid's cells are centered on multiples of `--cell`, and just cover the bounds, which by default are the smallest rectangle around the samples, or around the outlines if there are blocks. A grid is only refused for having too many cells.
+- A cell belongs to the first block whose outline holds its center, judged exactly and with the two hairs, or to none if no outline does. It's marked `outside_blocks` just when there are blocks and it's in none. Refusing a block that gets no cell is only tested.
+- Every other cell is judged at its own center, by a rule in which the outlines have no part. It's marked as outside the sampled area just when that's outside the samples' convex hull, and as having too few neighbors just when it's inside with fewer than `--min-neighbors` nearby samples. Otherwise it has the estimate that kriging gives from its neighbors, and if kriging refuses one there's no plan. Measuring which samples are nearby, and kriging's arithmetic, are only tested.
 - A cell's neighbors are nearby samples, each used once and with its own reading. There are `--max-neighbors` of them, or all the nearby ones if that's fewer.
 - They're the nearest, with ties west first and then south, **provided that** rounding stays within the margin at which the search turns from floats to whole numbers. That margin is only tested. With equal ranges, nearness is the ordinary distance at any azimuth. That it has the variogram's proportions otherwise is only tested.
 - A shortfall is the target less the estimate where that's positive, and otherwise zero.
+- A cell's rate is above zero just when it has an estimate that's below the target, so never outside the blocks. It's at most `--max-rate`, and is either that or a multiple of `--rate-step`. That it's the right multiple is only tested.
+- A block's order adds up the rates of its own cells, and between them the blocks count every cell's rate once. Its kilograms are that sum times a cell's area, rounded up, and the total is the sum of those. The size of a hectare, the order's areas, and the text of its rows and of the summary's last line, are only tested.
 - The summary has the warning about wild estimates just when some were counted. They're judged by the lowest and highest readings of all the samples, and none is wild if it's between those, or if they're equal. The limit of a quarter, the counting, and wording and printing the warning, are only tested.
-- The shade that's chosen for a cell shows it as unsupported just when it is, and as having enough just when its estimate meets the target. Drawing the shades is only tested.
-- The result isn't written until the whole plan has been made without a refusal, and it's that plan that is written. The CSV's rows are made one for each cell, in order, each from that cell and its own center. Reading the options, and the text of a row, are only tested.
-- `--out` is only saved to once it has been found not to be the file that was read, and not to look like samples. That's checked before the plan is made. Telling what looks like samples is only tested.
+- The shade that's chosen for a cell shows it as unsupported, or as outside the blocks, just when it is, and as having enough just when its estimate meets the target. Drawing the shades is only tested.
+- The result isn't written until the whole plan has been made without a refusal, and it's that plan, or an order made from it, that is written. The CSV's rows are made one for each cell, in order, each from that cell and its own center. Reading the options, looking up a block's name, and the text of a row, are only tested.
+- `--out` is only saved to once it has been found not to be a file that was read, and not to look like samples or blocks. That's checked before the plan is made. Telling what looks like them is only tested.
 
 Nothing proves that a run ends without a panic.
 
@@ -60,7 +71,7 @@ Nothing proves that a run ends without a panic.
 
 **Only tested**
 - The weights sum to one and minimize the expected squared error, and the variance is that error.
-- The built program matches an independent textbook version (test/reference.py) in every row of the CSV, every cell of the text and SVG maps, in its warnings about estimates, and in what it refuses. The 600 random surveys have every shape, anisotropy and equal ranges, lattices, bounds, repeated and disputed samples, wild estimates, and models on both sides of the margin.
+- The built program matches an independent textbook version (test/reference.py) in every row of the CSV, every cell of the text and SVG maps, in its warnings about estimates, and in what it refuses. The 600 random surveys have every shape, anisotropy and equal ranges, lattices, bounds, repeated and disputed samples, wild estimates, and models on both sides of the margin. Another 300 have blocks, which overlap, are concave or faulty, and have sides that run through centers. Their rates and orders are compared too.
 - A sample on the search's edge is nearby and one just beyond it isn't, at any proportions. The test turns the ellipse by quarter turns.
 - Rounding stays well within the search's margin, at any azimuth and proportions. The order of a cell's samples is also tested as a whole, on lattices of every size, and on near ties at any azimuth (test/near_ties.py).
 - Rounding doesn't leave a cell short that's exactly at the target, within the limit that NOTES.md gives, or draw a pattern on a map that has one value. A legend's numbers are right to a twentieth of a band.
