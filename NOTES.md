@@ -1,7 +1,9 @@
 # Notes
 
 ## Open questions about the spec
-None.
+- What should happen when `--min-rate` would raise a rate above `--max-rate`? The ticket for `--min-rate` doesn't say, and rule 14 forbids such a rate. For now:
+  - If only the step takes it over, the raised rate is cut to the maximum, and the cell counts as capped. So with a minimum of 25, a step of 10 and a maximum of 28, a rate of 10 becomes 28, and not 30.
+  - A minimum above the maximum is refused with exit code 2, even if no cell turns out to be short, since no rate for a short cell could keep both rules 14 and 16.
 
 ## Rules that must always hold
 1. If my samples disagree at one spot, I'm told the name of each. They're never averaged, and none is picked for me.
@@ -19,6 +21,7 @@ None.
 13. No ground is ordered for twice, and the order is just what the cells' rates add up to.
 14. A cell gets product just when it's in a block and its estimate is short, and never above my maximum rate.
 15. An outline never changes the status, estimate or variance of a cell inside it.
+16. I'm never given a rate that's above 0 and below my minimum.
 
 ## Other rules that a user would notice
 - Samples that disagree stop the run, and aren't just left out.
@@ -46,4 +49,4 @@ None.
 - Corners are rounded to six decimal places, like samples, before anything is judged. A corner in the middle of a straight side is allowed. An outline that doubles back along itself, as one with no area does, touches itself.
 - Blocks' names are compared exactly, apart from surrounding spaces, so `West` and `west` are two blocks. An empty row doesn't end a block. A control character in a name is shown as � in the CSV and the order too.
 - With `--blocks`, every legend lists `outside the blocks` as its last shade, even if no cell is outside, and advice that would name `--bounds` names `--blocks`.
-- `--max-rate` needn't be a multiple of `--rate-step`, and may be below it. A cell counts as capped even if only the rounding up took it over the maximum.
+- `--max-rate` needn't be a multiple of `--rate-step`, and may be below it. A cell counts as capped even if only the rounding up, or the raise for `--min-rate`, took it over the maximum.
