@@ -5,7 +5,9 @@ pub type Dose = F64 where 0.0 < it <= 1e6, "has to be above 0, and at most 10000
 pub type RateSetting = Int where 1 <= it <= 100_000, "has to be from 1 to 100000"
 pub type Rate = Int where 0 <= it <= 100_000
 
-pub data Dosing { dose: Dose, step: RateSetting, max_rate: RateSetting }
+// A minimum of 1 raises no rate.
+pub data Dosing { dose: Dose, step: RateSetting, min_rate: RateSetting, max_rate: RateSetting }
+  where min_rate <= max_rate
 
 // It's capped if the maximum really lowered it.
 pub data Prescription { rate: Rate, is_capped: Bool }
@@ -29,7 +31,10 @@ fn Dosing.for_shortfall(self, shortfall: F64) -> Prescription {
   claim (result.rate > 0) == (shortfall > 0.0) and result.rate <= @max_rate
   claim if result.is_capped { result.rate == @max_rate } else { result.rate % @step == 0 }
 
-  wanted = if shortfall > 0.0 { @steps_to_meet(shortfall * @dose) * @step } else { 0 }
+  needed = if shortfall > 0.0 { @steps_to_meet(shortfall * @dose) * @step } else { 0 }
+  wanted = if 0 < needed < @min_rate { @min_rate.round_up(@step) } else { needed }
+
+  // The cut comes last, since the step can take a raised rate over the maximum too.
   Prescription { rate: min(wanted, @max_rate), is_capped: wanted > @max_rate }
 }
 

@@ -1,7 +1,13 @@
 import random
 
-fn prescribe(shortfall: F64, dose: F64, step: Int, max_rate: Int) -> (Int, Bool) {
-  given = Dosing { dose, step, max_rate }.for_shortfall(shortfall)
+fn prescribe(
+  shortfall: F64,
+  dose: F64,
+  step: Int,
+  max_rate: Int,
+  min_rate: Int = 1,
+) -> (Int, Bool) {
+  given = Dosing { dose, step, min_rate, max_rate }.for_shortfall(shortfall)
   (given.rate, given.is_capped)
 }
 
@@ -23,6 +29,25 @@ test "a need too small for a float gets a step, and one too large for an Int is 
   expect prescribe(0.0, 1e6, 25, 100) == (0, false)
   expect prescribe(1e-300, 1e-300, 25, 100) == (25, false)
   expect prescribe(1e15, 1e6, each(1, 7, 100_000), 100_000) == (100_000, true)
+}
+
+test "a rate below the minimum is raised to the first multiple of the step that reaches it" {
+  expect prescribe(each(1e-300, 4.0, 24.0, 25.0), 1.0, 1, 150, min_rate: 25) == (25, false)
+  expect prescribe(each(10.0, 20.0, 26.0), 1.0, 10, 150, min_rate: 25) == (30, false)
+  expect prescribe(1.0, 1.0, 10, 150, min_rate: 30) == (30, false)
+  expect prescribe(1.0, 1.0, 40, 150, min_rate: 25) == (40, false)
+}
+
+test "a minimum leaves a rate of zero alone, and any that reaches it" {
+  expect prescribe(0.0, 1.0, 10, 150, min_rate: 25) == (0, false)
+  expect prescribe(26.0, 1.0, 1, 150, min_rate: 25) == (26, false)
+  expect prescribe(151.0, 1.0, 1, 150, min_rate: 25) == (150, true)
+}
+
+test "a raised rate is still cut to the maximum, and is then capped" {
+  max_rate = each(25, 28, 30)
+  expect prescribe(4.0, 1.0, 10, max_rate, min_rate: 25) == (max_rate, max_rate < 30)
+  expect prescribe(4.0, 1.0, 99_999, 100_000, min_rate: 100_000) == (100_000, true)
 }
 
 test "rates match whole-number arithmetic, for shortfalls and doses in tenths" (seed: u32) {

@@ -690,6 +690,14 @@ test "the options for rates have to be in range, and to come together" with scen
     ("--blocks blocks --dose 2 --max-rate 0", "from 1 to 100000"),
     ("--blocks blocks --dose 2 --max-rate 9.5", "has to be an integer"),
     ("--blocks blocks --dose 2 --max-rate 9 --rate-step 100001", "from 1 to 100000"),
+    ("--blocks blocks --min-rate 25", "--min-rate needs --dose"),
+    ("--blocks blocks --min-rate 5 --max-rate 9 --rate-step 1", "--min-rate needs --dose"),
+    ("--blocks blocks --min-rate 25 --format order", "--min-rate needs --dose"),
+    ("--blocks blocks --dose 2 --max-rate 9 --min-rate 0", "--min-rate: has to be from 1 to"),
+    ("--blocks blocks --dose 2 --max-rate 9 --min-rate -5", "--min-rate: has to be from 1 to"),
+    ("--blocks blocks --dose 2 --max-rate 9 --min-rate 100001", "--min-rate: has to be from 1 to"),
+    ("--blocks blocks --dose 2 --max-rate 9 --min-rate 2.5", "--min-rate has to be an integer"),
+    ("--blocks blocks --dose 2 --max-rate 9 --min-rate 10", "--min-rate can't be above --max-rate"),
   )
   with_blocks(four_samples, [("West", ell)], () => expect_refused(options, explanation))
 }
@@ -772,5 +780,114 @@ test "the largest block and the smallest get their exact kilograms" with scenari
   with_blocks(rows, [("A", corners)], () => {
     scale = "--cell {reach} --range {reach} --min-neighbors 1"
     expect order_for("{spherical} {scale} --dose 1000000 --max-rate 100000").0 == row
+  })
+}
+
+// With a dose of 4 and no minimum, the cells on these samples get 4, 24, 25, 0, 26 and the maximum.
+const six_samples =
+  "a,0,0,149\nb,100,0,144\nc,200,0,143.75\nd,0,100,150\ne,100,100,143.5\nf,200,100,100\n"
+
+const dosed = "{spherical} --nugget 20 --range 300 --cell 100 --dose 4"
+
+const adjoining: List<(Text, Text)> = [
+  ("West", "0,0 150,0 150,110 0,110"),
+  ("East", "150,0 310,0 310,110 150,110"),
+]
+
+const apart: List<(Text, Text)> = [
+  ("West", "0,0 60,0 60,110 0,110"),
+  ("East", "140,0 260,0 260,60 140,60"),
+]
+
+test "the CSV has the raised rates, and none is above the maximum" with scenarios {
+  (limits, raised, middling, highest, kilograms) = each(
+    ("--max-rate 150", 25, 26, 150, 251),
+    ("--max-rate 150 --rate-step 10", 30, 30, 150, 270),
+    ("--max-rate 28 --rate-step 10", 28, 28, 28, 140),
+    ("--max-rate 25", 25, 25, 25, 125),
+  )
+  with_blocks(six_samples, adjoining, () => {
+    result = run_command("in --blocks blocks {dosed} --min-rate 25 {limits}")
+    expect result.stderr.ends_with("Product: {kilograms} kg, leaving out 2 ha that's unsupported\n")
+    expect result.exit_code == 0 and result.stdout == """
+      x,y,status,estimate,variance,shortfall,block,rate
+      0,100,estimated,150,0,0,West,0
+      100,100,estimated,143.5,0,6.5,West,{middling}
+      200,100,estimated,100,0,50,East,{highest}
+      300,100,unsupported:outside_sampled_area,,,,East,
+      0,0,estimated,149,0,1,West,{raised}
+      100,0,estimated,144,0,6,West,{raised}
+      200,0,estimated,143.75,0,6.25,East,{raised}
+      300,0,unsupported:outside_sampled_area,,,,East,
+
+      """
+  })
+}
+
+test "a minimum gives no rate to a cell outside the blocks" with scenarios {
+  with_blocks(six_samples, apart, () => {
+    rates = "--max-rate 200 --min-rate 40 --rate-step 20"
+    result = run_command("in --blocks blocks {dosed} --cell 50 {rates}")
+    expect result.stderr.ends_with("Product: 120 kg, leaving out 0.5 ha that's unsupported\n")
+    expect result.exit_code == 0 and result.stdout == """
+      x,y,status,estimate,variance,shortfall,block,rate
+      0,100,estimated,150,0,0,West,0
+      50,100,estimated,146.86,149.205,3.13963,West,40
+      100,100,outside_blocks,,,,,
+      150,100,outside_blocks,,,,,
+      200,100,outside_blocks,,,,,
+      250,100,outside_blocks,,,,,
+      0,50,estimated,149.586,149.261,0.41415,West,40
+      50,50,estimated,147.889,162.919,2.11137,West,40
+      100,50,outside_blocks,,,,,
+      150,50,estimated,132.422,162.919,17.5778,East,80
+      200,50,estimated,123.659,149.261,26.3406,East,120
+      250,50,unsupported:outside_sampled_area,,,,East,
+      0,0,estimated,149,0,1,West,40
+      50,0,estimated,147.604,149.205,2.39631,West,40
+      100,0,outside_blocks,,,,,
+      150,0,estimated,141.68,149.205,8.32047,East,40
+      200,0,estimated,143.75,0,6.25,East,40
+      250,0,unsupported:outside_sampled_area,,,,East,
+
+      """
+  })
+}
+
+test "the order adds up the raised rates" with scenarios {
+  (options, rows, kilograms) = each(
+    ("--max-rate 150", "West,4,0,3,0,76\nEast,4,2,2,1,175\n", 251),
+    ("--max-rate 150 --target 100", "West,4,0,0,0,0\nEast,4,2,0,0,0\n", 0),
+    ("--max-rate 28 --rate-step 10", "West,4,0,3,3,84\nEast,4,2,2,2,56\n", 140),
+  )
+  with_blocks(six_samples, adjoining, () => {
+    expect order_for("{dosed} --min-rate 25 {options}")
+      == (rows, "Product: {kilograms} kg, leaving out 2 ha that's unsupported")
+  })
+}
+
+test "kilograms at raised rates are rounded up once for each block" with scenarios {
+  with_blocks(six_samples, apart, () => {
+    expect order_for("{dosed} --cell 25 --max-rate 150 --min-rate 45 --rate-step 10")
+      == (
+        "West,0.9375,0,0.875,0,44\nEast,0.9375,0.375,0.5625,0,39\n",
+        "Product: 83 kg, leaving out 0.375 ha that's unsupported",
+      )
+  })
+}
+
+test "a minimum changes no map, and only the product in the summary" with scenarios {
+  with_blocks(six_samples, adjoining, () => {
+    command = "in --blocks blocks {dosed} --max-rate 150 --format {each("text", "svg")}"
+    plain = run_command(command)
+    expect plain.exit_code == 0
+      and run_command("{command} --min-rate 25")
+        == CommandResult { ..plain, stderr: plain.stderr.replace("229 kg", "251 kg") }
+  })
+}
+
+test "the help lists --min-rate" with scenarios {
+  with_tool(() => {
+    expect run_command("--help").stdout.contains("\n  --min-rate N ")
   })
 }

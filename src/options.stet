@@ -30,6 +30,7 @@ pub data Options {
   max_neighbors: Count = 16,  // use at most this many, the nearest first
   dose: Dose?,                // kg of product per hectare for each unit of shortfall
   rate_step: RateSetting?,    // round each rate up to a multiple of this (default: 1)
+  min_rate: RateSetting?,     // the least that the spreader can deliver, in kg per hectare
   max_rate: RateSetting?,     // the most product to spread, in kg per hectare
   format: Format = :csv,      // a table of every cell, maps, or the product for each block
   out: cli.File?,             // where to save the result (default: standard output)
@@ -41,8 +42,11 @@ pub data Options {
     "--bounds can't be used with --blocks, since it could cut the order short",
     dose is none or (blocks is not none and max_rate is not none),
     "--dose needs both --blocks and --max-rate",
+    min_rate is none or dose is not none, "--min-rate needs --dose",
     max_rate is none or dose is not none, "--max-rate needs --dose",
     rate_step is none or dose is not none, "--rate-step needs --dose",
+    if min_rate is some(least) and max_rate is some(most) { least <= most },
+    "--min-rate can't be above --max-rate",
     format != :order or dose is not none, "--format order needs --dose"
 
 pub Options is cli.Cli {
@@ -73,5 +77,5 @@ pub fn Options.search(self) -> Search {
 pub fn Options.dosing(self) -> Dosing? {
   dose = try @dose
   max_rate = @max_rate else panic("--dose is refused without it")
-  Dosing { dose, step: @rate_step else 1, max_rate }
+  Dosing { dose, step: @rate_step else 1, min_rate: @min_rate else 1, max_rate }
 }
