@@ -170,7 +170,12 @@ def expected_block(blocks, cell):
 
 def uncut_rate(options, shortfall):
     need, step = Fraction(shortfall) * Fraction(options["dose"]), options.get("rate-step", 1)
-    return step * (need // step if need % step < need / 10**9 else math.ceil(need / step))
+    rate = step * (need // step if need % step < need / 10**9 else math.ceil(need / step))
+    while 0 < rate < options.get("min-rate", 0):
+        rate += step
+        seen["a step up to the minimum"] += 1
+        seen["raised over the maximum"] += rate > options["max-rate"]
+    return rate
 
 
 def expected_grid(options, places):
@@ -350,6 +355,12 @@ def check_block_refusal(result, name, kind):
 
 def compare(samples, given):
     options, readings, result = with_defaults(given), dict(samples), run(samples, given)
+    if options.get("min-rate", 0) > options.get("max-rate", 0):
+        assert result.returncode == 2 and result.stdout == "", result
+        assert "--min-rate can't be above --max-rate" in result.stderr, result
+        seen["a minimum above the maximum"] += 1
+        return
+
     blocks = options.get("blocks", {})
     if any(max(map(abs, at)) > 10**9 * UNIT for corners in blocks.values() for at in corners):
         assert result.returncode == 2 and "has to be a number from" in result.stderr, result
@@ -547,6 +558,15 @@ def in_blocks(seed, rng):
     return samples, options
 
 
+def with_a_minimum(seed, rng):
+    """The minimum is often so near the maximum that no multiple of the step is between them."""
+    samples, options = in_blocks(seed, rng)
+    if "dose" in options:
+        most = options["max-rate"]
+        options["min-rate"] = rng.choice([rng.randint(1, most), most + rng.randint(-5, 1)])
+    return samples, options
+
+
 def check(draw, seeds, at_least):
     seen.clear()
     for seed in range(seeds):
@@ -575,3 +595,6 @@ check(overshooting, 120, dict.fromkeys(WILD + ["outside, but not wild", "equal r
 
 BLOCKS = ["outside_blocks", "the outline of", "gets no cell", "a block that's partly capped"]
 check(in_blocks, 300, dict.fromkeys(STATUSES + BLOCKS, 10))
+
+MINIMUMS = ["a step up to the minimum", "raised over the maximum", "a minimum above the maximum"]
+check(with_a_minimum, 300, dict.fromkeys(MINIMUMS + ["a block that's partly capped"], 10))
