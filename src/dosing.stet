@@ -23,6 +23,9 @@ pub fn Dosing.for_cell(self, plan: Plan, cell: Cell) -> Prescription? {
     (given.rate > 0) == (prediction.estimate < plan.target) and given.rate <= @max_rate
   }
 
+  // No rate is too small to spread.
+  claim if result is some(given) { given.rate == 0 or given.rate >= @min_rate }
+
   :estimated(prediction) = cell else return none
   @for_shortfall(plan.shortfall(prediction))
 }
@@ -30,6 +33,18 @@ pub fn Dosing.for_cell(self, plan: Plan, cell: Cell) -> Prescription? {
 fn Dosing.for_shortfall(self, shortfall: F64) -> Prescription {
   claim (result.rate > 0) == (shortfall > 0.0) and result.rate <= @max_rate
   claim if result.is_capped { result.rate == @max_rate } else { result.rate % @step == 0 }
+
+  // A rate that meets the minimum stays as it is. Any other is raised to meet it, by no step more
+  // than that takes, and is only capped if no multiple of the step is within both limits.
+  claim if shortfall > 0.0 {
+    unraised = @steps_to_meet(shortfall * @dose) * @step
+    if unraised >= @min_rate {
+      result.rate == min(unraised, @max_rate) and result.is_capped == (unraised > @max_rate)
+    } else {
+      @min_rate <= result.rate < @min_rate + @step
+        and result.is_capped == (@max_rate - @max_rate % @step < @min_rate)
+    }
+  }
 
   needed = if shortfall > 0.0 { @steps_to_meet(shortfall * @dose) * @step } else { 0 }
   wanted = if 0 < needed < @min_rate { @min_rate.round_up(@step) } else { needed }

@@ -75,6 +75,12 @@ pub fn Options.search(self) -> Search {
 }
 
 pub fn Options.dosing(self) -> Dosing? {
+  // The limits on a rate are the user's. Without a minimum, no rate is raised.
+  claim (result is none) == (@dose is none)
+  claim if result is some(made) {
+    made.min_rate == (@min_rate else 1) and made.max_rate == @max_rate
+  }
+
   dose = try @dose
   max_rate = @max_rate else panic("--dose is refused without it")
   Dosing { dose, step: @rate_step else 1, min_rate: @min_rate else 1, max_rate }
