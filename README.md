@@ -12,7 +12,7 @@ Build it with `stet build`, which writes tmp/main. Then try the made-up survey i
     tmp/main examples/north-block.csv $settings --cell 2 --format svg --out tmp/map.svg
     tmp/main examples/north-block.csv $settings --cell 5 --out tmp/plan.csv
     tmp/main examples/north-block.csv $settings --cell 2 --blocks examples/outlines.csv \
-      --dose 4 --rate-step 10 --max-rate 150 --format order
+      --dose 4 --rate-step 10 --min-rate 25 --max-rate 150 --format order
 
 `--help` lists every option.
 
@@ -29,6 +29,8 @@ Build it with `stet build`, which writes tmp/main. Then try the made-up survey i
 **Blocks.** `--blocks` names a CSV file with the columns `name`, `x` and `y`, which is read like the samples. Consecutive rows with one name are an outline's corners, in either direction. It may be concave, but needs three corners, can't cross or touch itself, and has to get a cell. A cell belongs to the first block in the file whose outline holds its center. A center on an outline counts as lying a hair east, and a far smaller hair north. The grid covers the outlines, so `--bounds` is refused. All the samples still count, but a cell in no block isn't kriged, and has the status `outside_blocks`. The CSV gains the column `block`, and the SVG draws and names the outlines.
 
 **Rates.** `--dose` is the kilograms of product per hectare for each unit of shortfall. It needs `--blocks` and `--max-rate`, and coordinates in metres. A cell's rate is its shortfall times the dose, rounded up to a multiple of `--rate-step` (1), and then cut to `--max-rate`. A need that's over a multiple by under a billionth of itself counts as that multiple. The CSV gains the column `rate`, and the summary ends with the total product.
+
+`--min-rate` is the least that your spreader can deliver, in whole kilograms per hectare from 1 to 100,000. It needs `--dose`, and can't be above `--max-rate`. A rate that's above 0 but below it is raised to the smallest multiple of `--rate-step` that's at least the minimum. So with a minimum of 25 and a step of 10, rates of 10 and 20 become 30, and 0 stays 0. If that multiple is above `--max-rate`, the cell gets the maximum, and counts as capped. The CSV, the order and the total product all use the raised rates.
 
 **The order.** With `--dose`, `--format order` writes a row for each block, with the columns `block,hectares,unsupported_ha,short_ha,capped_ha,kilograms`. Areas count whole cells, so a smaller `--cell` follows the outlines more closely. Capped cells are those whose rate `--max-rate` lowered. Kilograms are the sum of rate times area, rounded up once for each block. Nothing is ordered for unsupported ground.
 
@@ -56,7 +58,8 @@ On four cores, 2,000 samples and a million cells take about 5 seconds. Checking 
 - A cell's neighbors are nearby samples, each used once and with its own reading. There are `--max-neighbors` of them, or all the nearby ones if that's fewer.
 - They're the nearest, with ties west first and then south, **provided that** rounding stays within the margin at which the search turns from floats to whole numbers. That margin is only tested. With equal ranges, nearness is the ordinary distance at any azimuth. That it has the variogram's proportions otherwise is only tested.
 - A shortfall is the target less the estimate where that's positive, and otherwise zero.
-- A cell's rate is above zero just when it has an estimate that's below the target, so never outside the blocks. It's at most `--max-rate`, and is either that or a multiple of `--rate-step`. That it's the right multiple is only tested.
+- A cell's rate is above zero just when it has an estimate that's below the target, so never outside the blocks. It's at most `--max-rate`, and is either that or a multiple of `--rate-step`. Which multiple a need rounds up to is only tested.
+- No rate is above zero and below `--min-rate`. One that would be is raised to the smallest multiple of the step that meets the minimum, or to `--max-rate` if that's lower, and the minimum changes no other rate. Refusing a wrong `--min-rate` is only tested.
 - A block's order adds up the rates of its own cells, and between them the blocks count every cell's rate once. Its kilograms are that sum times a cell's area, rounded up, and the total is the sum of those. The size of a hectare, the order's areas, and the text of its rows and of the summary's last line, are only tested.
 - The summary has the warning about wild estimates just when some were counted. They're judged by the lowest and highest readings of all the samples, and none is wild if it's between those, or if they're equal. The limit of a quarter, the counting, and wording and printing the warning, are only tested.
 - The shade that's chosen for a cell shows it as unsupported, or as outside the blocks, just when it is, and as having enough just when its estimate meets the target. Drawing the shades is only tested.
@@ -71,7 +74,7 @@ Nothing proves that a run ends without a panic.
 
 **Only tested**
 - The weights sum to one and minimize the expected squared error, and the variance is that error.
-- The built program matches an independent textbook version (test/reference.py) in every row of the CSV, every cell of the text and SVG maps, in its warnings about estimates, and in what it refuses. The 600 random surveys have every shape, anisotropy and equal ranges, lattices, bounds, repeated and disputed samples, wild estimates, and models on both sides of the margin. Another 300 have blocks, which overlap, are concave or faulty, and have sides that run through centers. Their rates and orders are compared too.
+- The built program matches an independent textbook version (test/reference.py) in every row of the CSV, every cell of the text and SVG maps, in its warnings about estimates, and in what it refuses. The 600 random surveys have every shape, anisotropy and equal ranges, lattices, bounds, repeated and disputed samples, wild estimates, and models on both sides of the margin. Another 300 have blocks, which overlap, are concave or faulty, and have sides that run through centers. Their rates and orders are compared too, and then again with a minimum rate.
 - A sample on the search's edge is nearby and one just beyond it isn't, at any proportions. The test turns the ellipse by quarter turns.
 - Rounding stays well within the search's margin, at any azimuth and proportions. The order of a cell's samples is also tested as a whole, on lattices of every size, and on near ties at any azimuth (test/near_ties.py).
 - Rounding doesn't leave a cell short that's exactly at the target, within the limit that NOTES.md gives, or draw a pattern on a map that has one value. A legend's numbers are right to a twentieth of a band.
