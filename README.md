@@ -50,23 +50,24 @@ On four cores, 2,000 samples and a million cells take about 5 seconds. Checking 
 ## How sure it is
 
 **Proved**
-- If a samples file is accepted, every non-empty line below its headings has given a sample. The same reader gives a corner for each such line of a blocks file. Splitting a line into cells, reading their values, joining corners into outlines, and which files and outlines are refused, are only tested.
-- Samples are rejected just when two at one location disagree, and the rejection holds every such sample and no other. Otherwise each location is kept once, with a reading that you gave for it. Wording the message is only tested.
-- The grid's cells are centered on multiples of `--cell`, and just cover the bounds, which by default are the smallest rectangle around the samples, or around the outlines if there are blocks. A grid is only refused for having too many cells.
-- A cell belongs to the first block whose outline holds its center, judged exactly and with the two hairs, or to none if no outline does. It's marked `outside_blocks` just when there are blocks and it's in none. Refusing a block that gets no cell is only tested.
-- Every other cell is judged at its own center, by a rule in which the outlines have no part. It's marked as outside the sampled area just when that's outside the samples' convex hull, and as having too few neighbors just when it's inside with fewer than `--min-neighbors` nearby samples. Otherwise it has the estimate that kriging gives from its neighbors, and if kriging refuses one there's no plan. Measuring which samples are nearby, and kriging's arithmetic, are only tested.
-- A cell's neighbors are nearby samples, each used once and with its own reading. There are `--max-neighbors` of them, or all the nearby ones if that's fewer.
-- They're the nearest, with ties west first and then south, **provided that** rounding stays within the margin at which the search turns from floats to whole numbers. That margin is only tested. With equal ranges, nearness is the ordinary distance at any azimuth. That it has the variogram's proportions otherwise is only tested.
-- A shortfall is the target less the estimate where that's positive, and otherwise zero.
-- A cell's rate is above zero just when it has an estimate that's below the target, so never outside the blocks. It's at most `--max-rate`, and is either that or a multiple of `--rate-step`. Which multiple a need rounds up to is only tested.
-- No rate is above zero and below `--min-rate`. One that would be is raised to the smallest multiple of the step that meets the minimum, or to `--max-rate` if that's lower, and the minimum changes no other rate. Refusing a wrong `--min-rate` is only tested.
-- A block's order adds up the rates of its own cells, and between them the blocks count every cell's rate once. Its kilograms are that sum times a cell's area, rounded up, and the total is the sum of those. The size of a hectare, the order's areas, and the text of its rows and of the summary's last line, are only tested.
-- The summary has the warning about wild estimates just when some were counted. They're judged by the lowest and highest readings of all the samples, and none is wild if it's between those, or if they're equal. The limit of a quarter, the counting, and wording and printing the warning, are only tested.
-- The shade that's chosen for a cell shows it as unsupported, or as outside the blocks, just when it is, and as having enough just when its estimate meets the target. Drawing the shades is only tested.
-- The result isn't written until the whole plan has been made without a refusal, and it's that plan, or an order made from it, that is written. The CSV's rows are made one for each cell, in order, each from that cell and its own center. Reading the options, looking up a block's name, and the text of a row, are only tested.
-- `--out` is only saved to once it has been found not to be a file that was read, and not to look like samples or blocks. That's checked before the plan is made. Telling what looks like them is only tested.
 
-Nothing proves that a run ends without a panic.
+These rules are proved of the steps that do the work. What lies around those steps is only tested: reading the options, passing your samples, blocks and rate settings on to them, and wording or drawing what they find. Nothing proves that a run never crashes.
+
+- If a samples file is accepted, every non-empty line below its headings has given a sample. The same reader gives a corner for each such line of a blocks file. Reading the values on a line, joining corners into outlines, and which files and outlines are refused, are only tested.
+- Samples are rejected just when two at one location disagree, and the rejection holds every such sample and no other. Otherwise each location is kept once, with a reading that you gave for it.
+- The grid's cells are centered on multiples of `--cell`, and just cover the bounds. By default those are the smallest rectangle around the samples, or around the outlines if there are blocks. A grid is only refused for having too many cells.
+- A cell belongs to the first block whose outline holds its center, by the rule under "Blocks". It's marked `outside_blocks` just when there are blocks and it's in none. Refusing a block that gets no cell is only tested.
+- Every other cell is judged at its own center, whatever the outlines are. It's outside the sampled area just when that center is outside the samples' convex hull. It has too few neighbors just when it's inside, with fewer than `--min-neighbors` samples nearby. Otherwise it has kriging's estimate from its neighbors, or the whole run is refused. Measuring which samples are nearby, and kriging's arithmetic, are only tested.
+- A cell's neighbors are nearby samples, each used once and with its own reading. There are `--max-neighbors` of them, or all the nearby ones if that's fewer.
+- The neighbors are the nearest samples, with ties going west and then south, **provided that** the search allows enough for rounding. That allowance is only tested. With equal ranges, nearness is the ordinary distance. With unequal ones, how it's measured is only tested.
+- A shortfall is the target less the estimate where that's positive, and otherwise zero.
+- A cell gets product just when it has an estimate that's below the target, so never outside the blocks. Its rate is then at least `--min-rate`, and at most `--max-rate`. **Where it falls between them is only tested:** no proof ties a cell's rate to its shortfall times the dose, and REVIEWS.md has a case that's a step too high.
+- The step that rounds a rate gives a multiple of `--rate-step`, or else `--max-rate`. It raises a rate that's above zero and below `--min-rate` to the smallest multiple that meets the minimum, or to `--max-rate` if that's lower. It raises no other rate to meet the minimum.
+- A block's order adds up the rates of its own cells, and between them the blocks count every cell's rate once. Its kilograms are that sum times a cell's area, rounded up, and the total is the sum of those. Converting to hectares, the order's areas, and that the CSV shows the same rates, are only tested.
+- The summary warns of wild estimates just when some were counted. An estimate is never judged wild if it's between the lowest and highest readings, or if those are equal. The limit of a quarter, and the counting, are only tested.
+- A map shades a cell as unsupported, or as outside the blocks, just when it is. The shortfall map shades it as having enough just when its estimate meets the target.
+- Nothing is written until the whole plan has been made without a refusal. What's written is that plan, or an order made from it. The CSV has one row for each cell, in order, made from that cell and its own center. Putting the right block's name on a row is only tested.
+- `--out` is only saved to once it has been found not to be a file that was read, and not to look like samples or blocks. Telling what looks like them is only tested. The check comes at the start of the run, so a file that's put there later isn't noticed.
 
 **Checked on every run**
 - The covariance matrix of all the samples is positive definite. The check itself is tested.
