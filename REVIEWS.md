@@ -51,3 +51,47 @@ Each of these was seen. The documents allow them or don't say, but they could hu
 - **Size:** the largest grid as text (13 s) and SVG (7 s), 10,000 blocks (5 s), a round outline of 200,000 corners (3 s), and the largest coordinates, readings and rates. An outline with 20,000 corners on each of two north-south sides takes 16 s.
 
 The SVG was only checked to be well formed, and wasn't looked at.
+
+## 2027-01-07, at 65b0d34
+
+A second review of the same code, which looked where the first didn't. It found two lesser bugs, and no wrong number or lost data. The program wasn't changed, so the bug and the questions above still stand.
+
+### Bug: in the SVG, the samples' dots can hide nearly all the ground that's short
+
+Take an estate with two parcels, each the example survey, 3 km apart:
+
+    awk -F, -v OFS=, '{ print } NR > 1 { $1 = "E" $1; $2 += 3000; print }' \
+      examples/north-block.csv > estate.csv
+    tmp/main estate.csv --nutrient potassium --target 150 --cell 2 --shape spherical --sill 500 \
+      --nugget 20 --range 110 --minor-range 60 --azimuth 60 --radius 60 --format svg --out map.svg
+
+**The right answer** is a map "showing where to fertilize", as SPEC.md asks, on which each parcel's two short patches can be seen, at least by zooming in.
+
+**The program** draws each parcel as a clump of opaque black and white dots, in all three panels. Of the 5,465 short cells, 5,292 (97%) have their centers under a dot, against 2% for one parcel alone. Zooming in doesn't uncover them, and no option leaves the dots out. Mapping each parcel by itself, with `--bounds`, gets around it. A single square survey has no gap to leave out: with 2,000 samples 28% of its short cells are hidden, and with 5,000 it's 69%.
+
+### Bug: the same samples take four or five times as long at some distances apart
+
+This is two parcels of 2,500 samples each, 24 km apart:
+
+    awk -v n=5000 -v gap=24000 'BEGIN { print "name,x,y,value"; for (i = 0; i < n; i++) {
+      j = i % (n/2)
+      print "S" i "," (i >= n/2) * gap + j % 50 * 10 "," int(j/50) * 10 "," 100 + i * 37 % 100 } }' > two.csv
+    tmp/main two.csv --target 150 --cell 10 --shape exponential --sill 500 --nugget 20 --range 100
+
+**The right answer** comes in about the same time whatever the gap, since README.md has the time going by the number of samples. With `gap=30000` it takes 14 seconds, on a larger grid and with the same estimates.
+
+**The program** takes 78 seconds, and 63 with `gap=12000`. With `n=10000` it takes 11 minutes, against under 3 with `gap=2000`. One parcel can be slow too: 5,000 samples about 25 m apart, in shuffled rows, took 76 seconds with `--shape exponential --range 10`, 37 with `--shape gaussian --range 30`, and 18 with `--shape spherical --range 60`. These times are from one Intel machine. It takes thousands of samples to matter.
+
+### For the owner to decide
+
+6. **Should block names that differ only in case be refused?** NOTES.md makes them two blocks. If the last three of Syrah's six corners in examples/outlines.csv are typed `syrah`, both halves pass as triangles. With README.md's order command, half the block's ground is then left out, and it's ordered 2 kg where it needs 13. There's no warning, though the order has an extra row.
+7. **Should a `--cell` that's coarse for a block bring a warning?** README.md says that areas count whole cells, but not how far off they can be. On the example survey, take two blocks of 0.105 ha, from x = 91 to 106 and from 106 to 121, with y from 40 to 110. README.md's order command gives each 7 kg at `--cell 5`. At `--cell 10` they have 0.07 and 0.14 ha, and get 5 and 9 kg.
+8. **Should blocks' names be kept apart in the SVG?** Side-by-side strips have their names on one line. For strips 20 m wide on the example survey they're centered 38 pixels apart, so names such as `Cabernet Franc` would overprint, and a long one in the westernmost strip would run off the picture.
+
+### What was tried, and held
+
+- **The SVG:** there was no browser, so its shapes were drawn by a small script and looked at. On the example, the cells, outlines, dots and legend's colors fit together. Its text was only judged by its coordinates.
+- **Odd text:** 5,000 samples files with stray quotes, byte-order marks, control characters, Unicode spaces and markup. None panicked. Each of the 597 that were accepted kept all its samples, gave a well-formed SVG, and was refused as another run's `--out`.
+- **Options:** `-o`, `--name=value`, the file last or after `--`, negative azimuths and bounds, odd spellings of numbers, and the largest `--max-neighbors`.
+- **Saving:** two runs at once to one `--out`, which left one whole result each time; the samples' path with `/`, `/.` or `nope/../`; a name of 255 bytes; and standard streams that are closed or full.
+- **Time:** lattices full of ties, and a radius that takes in all of 2,000 samples (8 s for 770,000 cells). 100,000 rows that repeat 400 locations take 26 s.
