@@ -891,3 +891,54 @@ test "the help lists --min-rate" with scenarios {
     expect run_command("--help").stdout.contains("\n  --min-rate N ")
   })
 }
+
+// No sample is within the range of another, or of a cell in the hectare, so each weighs a third.
+const thirds = "A,-20,-20,148\nB,250,-20,148\nC,-20,250,149\n"
+const hectare = "0,0 100,0 100,100 0,100"
+
+const by_fifties = "--cell 10 --shape spherical --sill 500 --nugget 20 --range 25 --radius 300 --dose 30 --rate-step 50"
+
+test "a need that's exactly a step gets it uncapped, and a millionth more takes the next"
+    with scenarios {
+  (options, kilograms) = each(
+    ("--target 150 --max-rate 150", 50),
+    ("--target 150 --max-rate 50", 50),
+    ("--target 150.000001 --max-rate 150", 100),
+  )
+  with_blocks(thirds, [("West", hectare)], () => {
+    expect order_for("{by_fifties} {options}")
+      == (
+        "West,1,0,1,0,{kilograms}\n",
+        "Product: {kilograms} kg, leaving out 0 ha that's unsupported",
+      )
+  })
+}
+
+test "a shortfall of a millionth gets product" with scenarios {
+  rows = "A,-20,-20,149.999999\nB,250,-20,149.999999\nC,-20,250,149.999999\n"
+  with_blocks(rows, [("West", hectare)], () => {
+    expect order_for("{by_fifties} --target 150 --max-rate 150")
+      == ("West,1,0,1,0,50\n", "Product: 50 kg, leaving out 0 ha that's unsupported")
+  })
+}
+
+test "a shortfall of two thirds at a dose of 3 gets a rate of 2" with scenarios {
+  with_blocks(
+    "a,0,0,148\nb,100,0,150\nc,0,100,150\n",
+    [("West", "20,20 30,20 30,30 20,30")],
+    () => {
+      model = "--shape spherical --sill 500 --nugget 500 --range 200"
+      result =
+        run_command("in --blocks blocks {model} --target 150 --cell 10 --dose 3 --max-rate 100")
+      expect result.stderr.ends_with("Product: 1 kg, leaving out 0 ha that's unsupported\n")
+      expect result.exit_code == 0 and result.stdout == """
+        x,y,status,estimate,variance,shortfall,block,rate
+        20,30,outside_blocks,,,,,
+        30,30,outside_blocks,,,,,
+        20,20,estimated,149.333,666.667,0.666667,West,2
+        30,20,outside_blocks,,,,,
+
+        """
+    },
+  )
+}
