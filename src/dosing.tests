@@ -1,4 +1,9 @@
 import random
+import ./fixtures { isotropic, point, survey_of, written }
+import ./grid { Bounds, Grid }
+import ./model { Model }
+import ./neighbors { Search }
+import ./variogram { Parameters, Variogram }
 
 fn prescribe(
   shortfall: F64,
@@ -59,4 +64,67 @@ test "rates match whole-number arithmetic, for shortfalls and doses in tenths" (
   difference = F64(target) / 10.0 - F64(target - shortfall) / 10.0
   expect prescribe(difference, F64(dose) / 10.0, step, max_rate)
     == (min(wanted, max_rate), wanted > max_rate)
+}
+
+// Samples along a row, whose weights for the cell at x = 0 are exactly in proportion to `parts`.
+data Row { parameters: Parameters, xs: List<Int>, parts: List<Int> }
+
+type Weighting = equal | interpolated | on_a_sample
+
+fn draw_row(edit rng: random.Rng, weighting: Weighting) -> Row {
+  (west, east) = (rng.between(1, 6), rng.between(1, 6))
+  match weighting {
+    :equal => Row {
+      parameters: Parameters { ..isotropic(:spherical), nugget: 10.0 },
+      xs: List.filled_by(west + east, i => 2 * (i - west) + 1),
+      parts: List.filled(west + east, 1),
+    }
+    :interpolated => Row {
+      parameters: isotropic(:linear),
+      xs: [-west, east, 20],
+      parts: [east, west, 0],
+    }
+    :on_a_sample => Row {
+      parameters: isotropic(:exponential),
+      xs: [-west, 0, east],
+      parts: [0, 1, 0],
+    }
+  }
+}
+
+test "a rate is what exact arithmetic gives from the readings, at any size" (seed: u32) {
+  var rng = random.new(seed)
+  for _ in 0..20 {
+    Row { parameters, xs, parts } = draw_row(edit rng, Weighting.all[rng.below(3)])
+
+    // The readings and the target are whole numbers of 10^exponent. A sample with no weight may
+    // read far more than the rest, and so does one that's too far away to be used.
+    (exponent, base) = (rng.between(-4, 6), rng.below(Int(10).pow(rng.between(1, 7))))
+    digits = parts.map(part => if part == 0 { rng.below(10_000_000) } else { base + rng.below(4) })
+    target = base + rng.between(4, 6)
+    readings = List.filled_by(xs.size, i => (point(xs[i], 0), written(digits[i], exponent)))
+    model = Model(survey_of(readings + [(point(999, 0), 1e15)]), Variogram(parameters))
+
+    // This dose makes the need a whole number, which is often a multiple of the step.
+    strength = rng.between(1, 8)
+    dose = written(parts.sum() * strength, -exponent)
+    need = strength * List.filled_by(xs.size, i => parts[i] * (target - digits[i])).sum()
+    step = rng.choice([1, strength, need, rng.between(1, 50)]) else panic("there are four")
+    exact = need.round_up(step)
+    dosing = Dosing { dose, step, min_rate: 1, max_rate: exact }
+    expect prescribe_at_origin(model, written(target, exponent), dosing)
+      == Prescription { rate: exact, is_capped: false }
+
+    // A shortfall that's larger by more than rounding could explain is met in full.
+    largest = written(digits.max() else panic("there are samples"), exponent)
+    higher = written(target, exponent) + 2e-10 * largest + 2e-9 * F64(need) / dose
+    expect prescribe_at_origin(model, higher, Dosing { ..dosing, max_rate: 100_000 })
+      == Prescription { rate: (need + 1).round_up(step), is_capped: false }
+  }
+}
+
+fn prescribe_at_origin(model: Model, target: F64, dosing: Dosing) -> Prescription? {
+  grid = Grid.covering(Bounds.around([point(0, 0)]), 1)
+  plan = Plan(model, Search { radius: 99, fewest: 1, most: 99 }, grid, target)
+  dosing.for_cell(plan, plan.cells[0])
 }

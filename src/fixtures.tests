@@ -23,3 +23,8 @@ pub fn lattice(side: Int, spacing: Int) -> Survey {
     (point(i % side * spacing, i / side * spacing), F64(20 + i % 7))
   }))
 }
+
+// Reads a number as it would be read from the file or from --target.
+pub fn written(digits: Int, exponent: Int) -> F64 {
+  "{digits}e{exponent}".to_float() else panic("it's a number")
+}

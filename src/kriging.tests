@@ -1,5 +1,5 @@
 import random
-import ./fixtures { isotropic, lattice, point, survey_of }
+import ./fixtures { isotropic, lattice, point, survey_of, written }
 import ./geometry { Length }
 import ./model { Model }
 import ./neighbors { Search, find }
@@ -126,11 +126,6 @@ test "a variance that's barely negative refuses the model, and isn't given as ze
 
 type Digits = Int where 0 <= it <= 9999
 type Exponent = Int where -8 <= it <= 6
-
-// Reads a number as it would be read from the file or from --target.
-fn written(digits: Int, exponent: Int) -> F64 {
-  "{digits}e{exponent}".to_float() else panic("it's a number")
-}
 
 test "an estimate that's a short decimal is the very number that a user would write" (
   digits: [Digits; 4],
