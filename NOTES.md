@@ -22,6 +22,7 @@
 14. A cell gets product just when it's in a block and its estimate is short, and never above my maximum rate.
 15. An outline never changes the status, estimate or variance of a cell inside it.
 16. I'm never given a rate that's above 0 and below my minimum.
+17. Rounding never costs me an extra step of product, within the limit that README.md gives.
 
 ## Other rules that a user would notice
 - Samples that disagree stop the run, and aren't just left out.

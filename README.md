@@ -28,7 +28,9 @@ Build it with `stet build`, which writes tmp/main. Then try the made-up survey i
 
 **Blocks.** `--blocks` names a CSV file with the columns `name`, `x` and `y`, which is read like the samples. Consecutive rows with one name are an outline's corners, in either direction. It may be concave, but needs three corners, can't cross or touch itself, and has to get a cell. A cell belongs to the first block in the file whose outline holds its center. A center on an outline counts as lying a hair east, and a far smaller hair north. The grid covers the outlines, so `--bounds` is refused. All the samples still count, but a cell in no block isn't kriged, and has the status `outside_blocks`. The CSV gains the column `block`, and the SVG draws and names the outlines.
 
-**Rates.** `--dose` is the kilograms of product per hectare for each unit of shortfall. It needs `--blocks` and `--max-rate`, and coordinates in metres. A cell's rate is its shortfall times the dose, rounded up to a multiple of `--rate-step` (1), and then cut to `--max-rate`. A need that's over a multiple by under a billionth of itself counts as that multiple. The CSV gains the column `rate`, and the summary ends with the total product.
+**Rates.** `--dose` is the kilograms of product per hectare for each unit of shortfall. It needs `--blocks` and `--max-rate`, and coordinates in metres. A cell's rate is its shortfall times the dose, rounded up to a multiple of `--rate-step` (1), and then cut to `--max-rate`. The CSV gains the column `rate`, and the summary ends with the total product.
+
+**The allowance for rounding.** A need that's exactly a multiple of the step gets that multiple. So does one that's over it by less than the allowance, which is a billionth of the need, plus the dose times one unit in the eleventh digit of the largest reading that the cell uses. For readings from 100 to 999, that unit is 0.00000001, and it's never more than 1. The allowance is at most half a step, and any shortfall gets at least one step, even if it's only rounding. Rounding can still raise a rate if the model is nearly singular, the readings are above 1e11, or the dose times that unit is half a step or more.
 
 `--min-rate` is the least that your spreader can deliver, in whole kilograms per hectare from 1 to 100,000. It needs `--dose`, and can't be above `--max-rate`. A rate that's above 0 but below it is raised to the smallest multiple of `--rate-step` that's at least the minimum. So with a minimum of 25 and a step of 10, rates of 10 and 20 become 30, and 0 stays 0. If that multiple is above `--max-rate`, the cell gets the maximum, and counts as capped. The CSV, the order and the total product all use the raised rates.
 
@@ -45,7 +47,7 @@ Build it with `stet build`, which writes tmp/main. Then try the made-up survey i
 | 2 | An option, the samples file or the blocks file is wrong, or a block gets no cell. |
 | 3 | The result couldn't be written. |
 
-On four cores, 2,000 samples and a million cells take about 5 seconds. Checking the model grows with the cube of the samples: 8 seconds for 5,000, and two minutes for 10,000. A cell's cost grows with the cube of its neighbors: with 500 each, 10,000 cells take 15 seconds. The largest grid, of 25 million cells, takes half a minute and 1.2 GB, or 1.4 GB with blocks if it's about square. Forty blocks of 200 corners add about a tenth of a second to a million cells.
+On four cores, 2,000 samples and a million cells take about 5 seconds. Checking the model grows with the cube of the samples: 8 seconds for 5,000, and two minutes for 10,000. A cell's cost grows with the cube of its neighbors: with 500 each, 10,000 cells take 15 seconds. The largest grid, of 25 million cells, takes half a minute and 1 GB, or 1.2 GB with blocks if it's about square. Forty blocks of 200 corners add about a tenth of a second to a million cells.
 
 ## How sure it is
 
@@ -61,7 +63,7 @@ These rules are proved of the steps that do the work. What lies around those ste
 - A cell's neighbors are nearby samples, each used once and with its own reading. There are `--max-neighbors` of them, or all the nearby ones if that's fewer.
 - The neighbors are the nearest samples, with ties going west and then south, **provided that** the search allows enough for rounding. That allowance is only tested. With equal ranges, nearness is the ordinary distance. With unequal ones, how it's measured is only tested.
 - A shortfall is the target less the estimate where that's positive, and otherwise zero.
-- A cell gets product just when it has an estimate that's below the target, so never outside the blocks. Its rate is then at least `--min-rate`, and at most `--max-rate`. **Where it falls between them is only tested:** no proof ties a cell's rate to its shortfall times the dose, and REVIEWS.md has a case that's a step too high.
+- A cell gets product just when it has an estimate that's below the target, so never outside the blocks. Its rate is then at least `--min-rate`, and at most `--max-rate`. **Where it falls between them is only tested:** no proof ties a cell's rate to its shortfall times the dose, or covers the allowance for rounding.
 - The step that rounds a rate gives a multiple of `--rate-step`, or else `--max-rate`. It raises a rate that's above zero and below `--min-rate` to the smallest multiple that meets the minimum, or to `--max-rate` if that's lower. It raises no other rate to meet the minimum.
 - A block's order adds up the rates of its own cells, and between them the blocks count every cell's rate once. Its kilograms are that sum times a cell's area, rounded up, and the total is the sum of those. Converting to hectares, the order's areas, and that the CSV shows the same rates, are only tested.
 - The summary warns of wild estimates just when some were counted. An estimate is never judged wild if it's between the lowest and highest readings, or if those are equal. The limit of a quarter, and the counting, are only tested.
@@ -75,7 +77,8 @@ These rules are proved of the steps that do the work. What lies around those ste
 
 **Only tested**
 - The weights sum to one and minimize the expected squared error, and the variance is that error.
-- The built program matches an independent textbook version (test/reference.py) in every row of the CSV, every cell of the text and SVG maps, in its warnings about estimates, and in what it refuses. The 600 random surveys have every shape, anisotropy and equal ranges, lattices, bounds, repeated and disputed samples, wild estimates, and models on both sides of the margin. Another 300 have blocks, which overlap, are concave or faulty, and have sides that run through centers. Their rates and orders are compared too, and then again with a minimum rate.
+- The built program matches an independent textbook version (test/reference.py) in every row of the CSV, every cell of the text and SVG maps, in its warnings about estimates, and in what it refuses. The 600 random surveys have every shape, anisotropy and equal ranges, lattices, bounds, repeated and disputed samples, wild estimates, and models on both sides of the margin. Another 300 have blocks, which overlap, are concave or faulty, and have sides that run through centers. Their rates and orders are compared too, and then again with a minimum rate. A further 100 have needs that are whole numbers.
+- A rate is what exact arithmetic gives from the readings, at many sizes of reading, and a shortfall that's beyond the allowance takes the next step.
 - A sample on the search's edge is nearby and one just beyond it isn't, at any proportions. The test turns the ellipse by quarter turns.
 - Rounding stays well within the search's margin, at any azimuth and proportions. The order of a cell's samples is also tested as a whole, on lattices of every size, and on near ties at any azimuth (test/near_ties.py).
 - Rounding doesn't leave a cell short that's exactly at the target, within the limit that NOTES.md gives, or draw a pattern on a map that has one value. A legend's numbers are right to a twentieth of a band.

@@ -12,7 +12,7 @@ fn prescribe(
   max_rate: Int,
   min_rate: Int = 1,
 ) -> (Int, Bool) {
-  given = Dosing { dose, step, min_rate, max_rate }.for_shortfall(shortfall)
+  given = Dosing { dose, step, min_rate, max_rate }.for_shortfall(shortfall, 0.0)
   (given.rate, given.is_capped)
 }
 

@@ -6,8 +6,12 @@ import ./model { advice }
 import ./neighbors { Neighbor }
 import ./variogram { Shape, Variogram }
 
-pub type Prediction { pub readonly estimate: F64, pub readonly variance: F64 }
+// The estimate can be trusted to `places` decimal places.
+pub type Prediction { pub readonly estimate: F64, pub readonly variance: F64, places: i16 }
   claim @variance >= 0.0
+
+// One unit in that last place. Half is for the estimate's own rounding, and half for the solver's.
+pub fn Prediction.rounding_error(self) -> F64 { F64(10).powi(-Int(@places)) }
 
 // A shape that isn't valid in a plane can pass for the samples, and still fail once a cell is
 // added to them.
@@ -31,7 +35,11 @@ pub fn predict(variogram: Variogram, neighbors: [Neighbor], cell: Point) -> Pred
 
   nearest = neighbors[0]
   if nearest.at == cell {
-    return Prediction { estimate: nearest.reading, variance: 0.0 }
+    return Prediction {
+      estimate: nearest.reading,
+      variance: 0.0,
+      places: places_for(nearest.reading),
+    }
   }
 
   Solution { weights, error } = solve(variogram, neighbors, cell)
@@ -39,28 +47,35 @@ pub fn predict(variogram: Variogram, neighbors: [Neighbor], cell: Point) -> Pred
     fail NegativeVariance { shape: variogram.parameters.shape, cell }
   }
 
-  estimate = weighted_average(weights, neighbors.map(neighbor => F64(neighbor.reading)))
+  readings = neighbors.map(neighbor => F64(neighbor.reading))
+  places = places_for(readings.max() else panic("there's a neighbor"))
+  estimate = weighted_average(weights, readings, places)
   variance = error * variogram.parameters.sill
   if not estimate.is_finite() or not variance.is_finite() {
     panic("the model's margin keeps the weights finite")
   }
 
-  Prediction { estimate, variance: if variance > 0.0 { variance } else { 0.0 } }
+  Prediction { estimate, variance: if variance > 0.0 { variance } else { 0.0 }, places }
+}
+
+// Zero has no first digit, so it counts as the smallest float.
+fn places_for(largest_reading: F64) -> i16 {
+  magnitude = max(largest_reading, F64.smallest_normal()).log10().floor().to_int()
+    else panic("a reading is finite")
+  i16(max(estimate_digits - 1 - magnitude, 0))
 }
 
 // Drops the last digits, which are only rounding error. Otherwise an average that's right on the
 // target, or on zero, could come out just below it.
-fn weighted_average(weights: [F64], readings: [F64]) -> F64 {
+fn weighted_average(weights: [F64], readings: [F64], places: Int) -> F64 {
   // Averaging the differences from one reading gives the same result, as the weights sum to one.
   // But equal readings then give exactly that reading, however many digits it has.
   first = readings[0]
   change = math.sum_of_pairs(weights, readings, (weight, reading) => weight * (reading - first))
   if change == 0.0 { return first }
 
-  largest = readings.max() else panic("there's a first reading")
-  places = estimate_digits - 1 - (largest.log10().floor().to_int() else panic("they aren't all 0"))
   if places > max_places { return first + change }
-  scale = F64(10).powi(max(places, 0))
+  scale = F64(10).powi(places)
   ((first + change) * scale).round() / scale
 }
 

@@ -76,7 +76,8 @@ test "a pure nugget gives the plain mean, and a sample's own location gives its 
   model = Model(survey, Variogram(Parameters { ..isotropic(:spherical), nugget: 10.0 }))
   between = predict_from_all(model, point(1, 1))
   expect between.estimate.is_near(4.0, 1e-12) and between.variance.is_near(12.5, 1e-12)
-  expect predict_from_all(model, point(9, 0)) == Prediction { estimate: 2.0, variance: 0.0 }
+  expect predict_from_all(model, point(9, 0))
+    == Prediction { estimate: 2.0, variance: 0.0, places: 10 }
 }
 
 test "equal readings give exactly that reading" {

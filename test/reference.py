@@ -13,6 +13,7 @@ import random
 import re
 import subprocess
 from collections import Counter
+from decimal import Decimal
 from fractions import Fraction
 from xml.etree import ElementTree
 
@@ -116,7 +117,7 @@ def expected_cell(options, readings, cell):
 
     if cell in readings:
         seen["a cell on a sample"] += 1
-        estimate, variance = readings[cell], 0
+        estimate, variance, near = readings[cell], 0, [cell]
     else:
         if len(ranked) > most and ranked[most - 1][0] == ranked[most][0]:
             seen["a tie for last place"] += 1
@@ -127,7 +128,8 @@ def expected_cell(options, readings, cell):
         solution = solve(matrix, right)
         estimate = sum(weight * readings[at] for weight, at in zip(solution, near))
         variance = sum(a * b for a, b in zip(solution, right))
-    return "estimated", [estimate, variance, max(options["target"] - estimate, 0)]
+    largest = max(readings[at] for at in near)
+    return "estimated", [estimate, variance, max(options["target"] - estimate, 0), largest]
 
 
 def sides(corners):
@@ -168,9 +170,14 @@ def expected_block(blocks, cell):
     return ""
 
 
-def uncut_rate(options, shortfall):
-    need, step = Fraction(shortfall) * Fraction(options["dose"]), options.get("rate-step", 1)
-    rate = step * (need // step if need % step < need / 10**9 else math.ceil(need / step))
+def uncut_rate(options, shortfall, largest_reading):
+    dose, step = Fraction(options["dose"]), options.get("rate-step", 1)
+    need, digit = Fraction(shortfall) * dose, 0
+    if largest_reading:
+        digit = min(Fraction(10) ** (Decimal(largest_reading).adjusted() - 10), 1)
+    allowance = min(need / 10**9 + digit * dose, Fraction(step, 2))
+    rate = step * max(need // step + (need % step >= allowance), 1) if need else 0
+    seen["a need that's a multiple"] += need > 0 and abs(need - rate) < allowance
     while 0 < rate < options.get("min-rate", 0):
         rate += step
         seen["a step up to the minimum"] += 1
@@ -238,7 +245,7 @@ def check_order(result, options, cells, owners):
     total = left_out = 0
     for name in options["blocks"]:
         own = [amounts for at, (_, amounts) in cells.items() if owners[at] == name]
-        uncut = [uncut_rate(options, amounts[2]) for amounts in own if amounts and amounts[2] > 0]
+        uncut = [uncut_rate(options, *amounts[2:]) for amounts in own if amounts and amounts[2] > 0]
         capped = sum(rate > options["max-rate"] for rate in uncut)
         kilograms = math.ceil(sum(min(rate, options["max-rate"]) * area for rate in uncut))
         counts = [len(own), own.count(None), len(uncut), capped]
@@ -413,7 +420,7 @@ def compare(samples, given):
     extras, summary = {"block": owners} if blocks else {}, result.stderr.splitlines()
     if "dose" in options:
         extras["rate"] = {
-            at: str(min(uncut_rate(options, amounts[2]), options["max-rate"])) if amounts else ""
+            at: str(min(uncut_rate(options, *amounts[2:]), options["max-rate"])) if amounts else ""
             for at, (_, amounts) in cells.items()
         }
         order = run(samples, {**given, "format": "order"})
@@ -567,6 +574,16 @@ def with_a_minimum(seed, rng):
     return samples, options
 
 
+def whole_needs(seed, rng):
+    """With a pure nugget, a cell gets the mean of its neighbors, and the dose makes its need whole."""
+    samples, options = in_blocks(3 * seed, rng)
+    count = rng.choice([3, 7, 9])
+    options.update({"nugget": options["sill"], "min-neighbors": count, "max-neighbors": count})
+    options.update({"target": 150, "dose": count * rng.randint(1, 4), "max-rate": 24})
+    options["rate-step"] = rng.randint(1, 4)
+    return [(at, rng.randint(146, 149)) for at, _ in samples], options
+
+
 def check(draw, seeds, at_least):
     seen.clear()
     for seed in range(seeds):
@@ -598,3 +615,5 @@ check(in_blocks, 300, dict.fromkeys(STATUSES + BLOCKS, 10))
 
 MINIMUMS = ["a step up to the minimum", "raised over the maximum", "a minimum above the maximum"]
 check(with_a_minimum, 300, dict.fromkeys(MINIMUMS + ["a block that's partly capped"], 10))
+
+check(whole_needs, 100, {"a need that's a multiple": 500, "a block that's partly capped": 3})
