@@ -34,6 +34,16 @@ const triangle_summary = """
 
   """
 
+// Adds `changes` to the `usual` options, in place of any with the same names.
+fn changed(usual: Str, changes: Str) -> Text {
+  var kept = ""
+  for pair in usual.words().list().chunks(2) {
+    if not changes.words().has(pair[0]) { kept.add("{pair.join(" ")} ") }
+  }
+
+  kept + changes
+}
+
 fn with_tool(scene: fn()) {
   scenarios.run(main, autostart: false, files: [("in", triangle), ("map", "the old map")], scene)
 }
@@ -182,7 +192,7 @@ test "a wrong option is explained" with scenarios {
     ("-o ./in", "--out would overwrite the samples"),
   )
   with_tool(() => {
-    result = run_command("in {settings} {option}")
+    result = run_command("in {changed(settings, option)}")
     expect result.exit_code == 2 and result.stdout == "" and result.stderr.contains(explanation)
     expect read_file("in") == triangle
   })
@@ -201,7 +211,8 @@ test "whatever fails, the saved map is the old one or the new one" with scenario
 }
 
 test "two runs that save the same map don't mix their results" with scenarios {
-  with_tool(() => check_concurrent("in {settings} -o map", "in {settings} --target 40 -o map"))
+  higher = changed(settings, "--target 40")
+  with_tool(() => check_concurrent("in {settings} -o map", "in {higher} -o map"))
 }
 
 // Returns the CSV's rows, without its heading.
@@ -581,10 +592,11 @@ test "a map marks the cells outside the blocks, and leaves them out of its bands
 }
 
 fn expect_refused(options: Str, explanation: Str) {
-  result = run_command("in {spherical} {options} -o map")
+  command = "in {changed(spherical, options)}"
+  result = run_command("{command} -o map")
   expect result.exit_code == 2 and result.stdout == "" and result.stderr.contains(explanation)
   expect read_file("map") == "the old map"
-  expect run_command("in {spherical} {options}") == result
+  expect run_command(command) == result
 }
 
 test "a block that crosses itself or gets no cell is refused by name" with scenarios {
@@ -654,7 +666,7 @@ test "a rate is the need rounded up to a step, and then cut to the maximum" with
   rows = "S0,0,0,140.1\nS1,10,0,140.09\nS2,20,0,129.9\nS3,30,0,100\nS4,40,0,150.29\nS5,50,0,150.3\n"
   with_blocks(rows, [("Row", "-4,-4 64,-4 64,4 -4,4")], () => {
     rates = "--target 150.3 --dose 5 --rate-step 17 --max-rate 110"
-    result = run_command("in --blocks blocks {spherical} {rates}")
+    result = run_command("in --blocks blocks {changed(spherical, rates)}")
     expect result.stderr.ends_with("Product: 4 kg, leaving out 0.01 ha that's unsupported\n")
     expect result.exit_code == 0 and result.stdout == """
       x,y,status,estimate,variance,shortfall,block,rate
@@ -729,7 +741,8 @@ test "ground that two blocks share is ordered for once" with scenarios {
     ("East", "512350,4251000 512400,4251000 512400,4251060 512350,4251060"),
   ]
   with_blocks(rows, outlines, () => {
-    expect order_for("{spherical} --range 120 --nugget 20 --dose 4.5 --rate-step 25 --max-rate 150")
+    model = changed(spherical, "--range 120 --nugget 20")
+    expect order_for("{model} --dose 4.5 --rate-step 25 --max-rate 150")
       == (
         "Upper,0.15,0,0.15,0.05,19\nLower,0.21,0,0.21,0.09,27\nEast,0.24,0.06,0.07,0,4\n",
         "Product: 50 kg, leaving out 0.06 ha that's unsupported",
@@ -744,7 +757,7 @@ test "kilograms are exact, and rounded up once for each block" with scenarios {
     ("Nook", "110,0 120,0 120,20 110,20"),
   ]
   with_blocks("A,0,0,140\nB,200,0,140\nC,0,100,140\nD,200,100,140\n", outlines, () => {
-    expect order_for("{spherical} --range 300 --dose 7 --max-rate 70")
+    expect order_for(changed(spherical, "--range 300 --dose 7 --max-rate 70"))
       == (
         "Square,1,0,1,0,70\nStrip,0.03,0,0.03,0,3\nNook,0.02,0,0.02,0,2\n",
         "Product: 75 kg, leaving out 0 ha that's unsupported",
@@ -765,7 +778,7 @@ test "only the blocks' wild estimates are counted, and the product comes after t
 
 test "a block that needs nothing still has its row, with its name quoted" with scenarios {
   with_blocks(four_samples, [(`"12"" rows"`, ell)], () => {
-    expect order_for("{spherical} --target 50 --dose 2 --max-rate 100")
+    expect order_for(changed(spherical, "--target 50 --dose 2 --max-rate 100"))
       == (`"12"" rows",0.03,0,0,0,0` + "\n", "Product: 0 kg, leaving out 0 ha that's unsupported")
   })
 }
@@ -779,7 +792,7 @@ test "the largest block and the smallest get their exact kilograms" with scenari
   rows = "0,0 {corners}".words().map(place => "S,{place},1\n").join("")
   with_blocks(rows, [("A", corners)], () => {
     scale = "--cell {reach} --range {reach} --min-neighbors 1"
-    expect order_for("{spherical} {scale} --dose 1000000 --max-rate 100000").0 == row
+    expect order_for("{changed(spherical, scale)} --dose 1000000 --max-rate 100000").0 == row
   })
 }
 
@@ -787,7 +800,8 @@ test "the largest block and the smallest get their exact kilograms" with scenari
 const six_samples =
   "a,0,0,149\nb,100,0,144\nc,200,0,143.75\nd,0,100,150\ne,100,100,143.5\nf,200,100,100\n"
 
-const dosed = "{spherical} --nugget 20 --range 300 --cell 100 --dose 4"
+const dosed =
+  "--shape spherical --sill 500 --nugget 20 --range 300 --target 150 --cell 100 --dose 4"
 
 const adjoining: List<(Text, Text)> = [
   ("West", "0,0 150,0 150,110 0,110"),
@@ -826,8 +840,8 @@ test "the CSV has the raised rates, and none is above the maximum" with scenario
 
 test "a minimum gives no rate to a cell outside the blocks" with scenarios {
   with_blocks(six_samples, apart, () => {
-    rates = "--max-rate 200 --min-rate 40 --rate-step 20"
-    result = run_command("in --blocks blocks {dosed} --cell 50 {rates}")
+    options = changed(dosed, "--cell 50 --max-rate 200 --min-rate 40 --rate-step 20")
+    result = run_command("in --blocks blocks {options}")
     expect result.stderr.ends_with("Product: 120 kg, leaving out 0.5 ha that's unsupported\n")
     expect result.exit_code == 0 and result.stdout == """
       x,y,status,estimate,variance,shortfall,block,rate
@@ -861,14 +875,14 @@ test "the order adds up the raised rates" with scenarios {
     ("--max-rate 28 --rate-step 10", "West,4,0,3,3,84\nEast,4,2,2,2,56\n", 140),
   )
   with_blocks(six_samples, adjoining, () => {
-    expect order_for("{dosed} --min-rate 25 {options}")
+    expect order_for(changed(dosed, "--min-rate 25 {options}"))
       == (rows, "Product: {kilograms} kg, leaving out 2 ha that's unsupported")
   })
 }
 
 test "kilograms at raised rates are rounded up once for each block" with scenarios {
   with_blocks(six_samples, apart, () => {
-    expect order_for("{dosed} --cell 25 --max-rate 150 --min-rate 45 --rate-step 10")
+    expect order_for(changed(dosed, "--cell 25 --max-rate 150 --min-rate 45 --rate-step 10"))
       == (
         "West,0.9375,0,0.875,0,44\nEast,0.9375,0.375,0.5625,0,39\n",
         "Product: 83 kg, leaving out 0.375 ha that's unsupported",
