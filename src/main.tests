@@ -956,3 +956,13 @@ test "a shortfall of two thirds at a dose of 3 gets a rate of 2" with scenarios 
     },
   )
 }
+
+test "a second --blocks or --target is refused, and doesn't replace the first" with scenarios {
+  (again, name) = each(("--blocks east", "--blocks"), ("--target=150", "--target"))
+  with_blocks(thirds, [("West", hectare)], () => {
+    write_file("east", "name,x,y\nEast,100,0\nEast,150,0\nEast,150,50\nEast,100,50\n")
+    command = "in --blocks blocks {by_fifties} --target 150 --max-rate 150 --format order"
+    result = run_command("{command} {again}")
+    expect result.exit_code == 2 and result.stdout == "" and result.stderr.contains(name)
+  })
+}
