@@ -966,3 +966,48 @@ test "a second --blocks or --target is refused, and doesn't replace the first" w
     expect result.exit_code == 2 and result.stdout == "" and result.stderr.contains(name)
   })
 }
+
+// A value that's accepted for each option. Every pair goes together, except --bounds and --blocks.
+const every_option = """
+  --nutrient value --target 25 --cell 10 --shape spherical --sill 6 --nugget 6 --range 50
+  --minor-range 50 --azimuth 0 --radius 50 --min-neighbors 3 --max-neighbors 16 --format csv
+  --out map --bounds 0,0,20,20
+  --blocks blocks --dose 2 --rate-step 1 --min-rate 1 --max-rate 99
+  """
+
+test "each option in the help is refused the second time, in any two spellings" with scenarios {
+  words = every_option.words().list()
+  with_blocks(four_samples, [("West", ell)], () => {
+    help = run_command("--help").stdout.lines().filter(line => line.starts_with("  -"))
+    expect help.size == words.size / 2 + 1
+    for line in help {
+      names = line.words().filter(word => word.starts_with("-")).map(word => word.trim_suffix(","))
+      name = names.first_where(word => word.starts_with("--")) else panic("each has a long name")
+      if name == "--help" { continue }
+      value = words[(words.find(name) else panic("every_option needs {name}")) + 1]
+      var spellings: List<Text> = ["{name} {value}", "{name}={value}"]
+      if names[0] != name { spellings += ["{names[0]} {value}", "{names[0]}{value}"] }
+
+      left_out: List<Text> = if name == "--bounds" {
+        [name, "--blocks", "--dose", "--rate-step", "--min-rate", "--max-rate"]
+      } else {
+        [name, "--bounds"]
+      }
+
+      others = words.chunks(2).filter(pair => not left_out.has(pair[0])).map(pair => pair.join(" "))
+      for first in spellings {
+        command = "{first} in {others.join(" ")}"
+        expect run_command(command).exit_code == 0
+        write_file("map", "the old map")
+        for second in spellings {
+          expect run_command("{command} {second}") == CommandResult {
+            exit_code: 2,
+            stderr: "krige: {name} was given twice (see --help)\n",
+          }
+
+          expect read_file("map") == "the old map"
+        }
+      }
+    }
+  })
+}
