@@ -23,6 +23,7 @@
 15. An outline never changes the status, estimate or variance of a cell inside it.
 16. I'm never given a rate that's above 0 and below my minimum.
 17. Rounding never costs me an extra step of product, within the limit that README.md gives.
+18. No value that I give an option is dropped for a later one.
 
 ## Other rules that a user would notice
 - Samples that disagree stop the run, and aren't just left out.

@@ -14,7 +14,7 @@ Build it with `stet build`, which writes tmp/main. Then try the made-up survey i
     tmp/main examples/north-block.csv $settings --cell 2 --blocks examples/outlines.csv \
       --dose 4 --rate-step 10 --min-rate 25 --max-rate 150 --format order
 
-`--help` lists every option.
+`--help` lists every option. One that's given twice is refused, even with the same value or in another spelling, such as `-o` and `--out`. So all your blocks go in one file.
 
 **Samples** are a UTF-8 CSV file with the columns `name`, `x`, `y` and the one that `--nutrient` names (`value` by default). x runs east and y north, in one unit such as metres, so convert latitude and longitude first. Each row has to be on one line. A file with a line break in any cell is refused, since a stray quote, such as a ditto mark, could otherwise hide the samples below it. That refuses a spreadsheet's wrapped notes too, so take out their line breaks.
 
@@ -83,5 +83,6 @@ These rules are proved of the steps that do the work. What lies around those ste
 - Rounding stays well within the search's margin, at any azimuth and proportions. The order of a cell's samples is also tested as a whole, on lattices of every size, and on near ties at any azimuth (test/near_ties.py).
 - Rounding doesn't leave a cell short that's exactly at the target, within the limit that NOTES.md gives, or draw a pattern on a map that has one value. A legend's numbers are right to a twentieth of a band.
 - Other columns and empty rows change no sample. A line break in any cell is refused, at the line where its row begins.
+- Each option is refused the second time, in any two of its spellings.
 - The order of the rows changes nothing, and nor does the azimuth if the ranges are equal.
 - A kill, a power cut or a failing disk leaves the old saved result or the new one.

@@ -158,7 +158,10 @@ fn main() -> u8 {
 
   claim never uses files except [files.read, io.save_or_print]
 
-  options = cli.read<Options>("krige") catch error { return cli.report(error) }
+  options = cli.read<Options>("krige", reject_repeats: true) catch error {
+    return cli.report(error)
+  }
+
   (samples_text, blocks_text) = read_inputs(
     options.samples.path(),
     options.blocks?.path(),
