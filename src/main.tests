@@ -1011,3 +1011,13 @@ test "each option in the help is refused the second time, in any two spellings" 
     }
   })
 }
+
+test "a block whose name changes case partway is refused, with both spellings" with scenarios {
+  halves: List<(Text, Text)> = [("Syrah", "0,0 100,0 100,50"), ("syrah", "50,50 50,100 0,100")]
+  with_blocks(thirds, halves, () => {
+    options = "{by_fifties} --target 150 --max-rate 150 --format order"
+    result = run_command("in --blocks blocks {options}")
+    expect result.exit_code == 2 and result.stdout == ""
+    expect result.stderr.contains(`"Syrah"`) and result.stderr.contains(`"syrah"`)
+  })
+}
