@@ -1,3 +1,5 @@
+import random
+
 fn triangle(name: Str) -> Text { "{name},0,0\n{name},9,0\n{name},0,9\n" }
 
 fn problem(text: Str) -> Text {
@@ -36,4 +38,43 @@ test "a bad outline is refused by its name and its first line" {
 test "a name can't return after another's rows" {
   expect problem("name,x,y\n{triangle("A")}{triangle("B")}{triangle("A")}")
     .starts_with(`line 8: block "A" returns after another block's rows.`)
+}
+
+// The names in a group differ only in the case of A to Z. Those of two groups differ in more.
+const groups: List<List<Text>> = [
+  ["Syrah", "syrah", "SYRAH"],
+  ["Syrah 2", "sYrah 2"],
+  ["Côte", "côtE"],
+  ["CÔte"],
+  ["Zone [", "zone ["],
+  ["Zone \{"],
+]
+
+test "a file is refused just when it spells a name in two cases, wherever they are" (seed: u32) {
+  var rng = random.new(seed), rows = List<(Text, Text)>(), names = List<Text>()
+  chosen = rng.sample(groups, rng.between(1, groups.size))
+  for group in chosen {
+    name = group[rng.below(group.size)]
+    names.push(name)
+    for corner in "0,0 9,0 9,5 5,5 5,9 0,9".words() { rows.push((name, corner)) }
+  }
+
+  expect parse(file_of(rows)).map(block => block.name) == names
+
+  // The slip may take any run of a block's corners, or be a row of its own among another's.
+  which = rng.below(chosen.size)
+  slip = rng.choice(chosen[which].filter(name => name != names[which])) else return
+  if rng.chance(0.5) {
+    start = 6 * which + rng.below(6)
+    for index in start..min(start + rng.between(1, 5), 6 * which + 6) { rows[index].0 = slip }
+  } else {
+    rows.insert(rng.between(0, rows.size), (slip, "20,20"))
+  }
+
+  message = problem(file_of(rows))
+  expect message.contains("\"{names[which]}\"") and message.contains("\"{slip}\"")
+}
+
+fn file_of(rows: [(Text, Text)]) -> Text {
+  "name,x,y\n" + rows.map(((name, corner)) => "{name},{corner}\n").join("")
 }
