@@ -28,6 +28,8 @@ Build it with `stet build`, which writes tmp/main. Then try the made-up survey i
 
 **Blocks.** `--blocks` names a CSV file with the columns `name`, `x` and `y`, which is read like the samples. Consecutive rows with one name are an outline's corners, in either direction. It may be concave, but needs three corners, can't cross or touch itself, and has to get a cell. A cell belongs to the first block in the file whose outline holds its center. A center on an outline counts as lying a hair east, and a far smaller hair north. The grid covers the outlines, so `--bounds` is refused. All the samples still count, but a cell in no block isn't kriged, and has the status `outside_blocks`. The CSV gains the column `block`, and the SVG draws and names the outlines.
 
+A blocks file is refused if two names differ only in the case of the letters A to Z, such as `Syrah` and `syrah`, wherever their rows are. Other misspellings can still split a block in two, and leave part of its ground out of the order. So check that the order has just the blocks that you expect. Names are shown as you typed them.
+
 **Rates.** `--dose` is the kilograms of product per hectare for each unit of shortfall. It needs `--blocks` and `--max-rate`, and coordinates in metres. A cell's rate is its shortfall times the dose, rounded up to a multiple of `--rate-step` (1), and then cut to `--max-rate`. The CSV gains the column `rate`, and the summary ends with the total product.
 
 **The allowance for rounding.** A need that's exactly a multiple of the step gets that multiple. So does one that's over it by less than the allowance, which is a billionth of the need, plus the dose times one unit in the eleventh digit of the largest reading that the cell uses. For readings from 100 to 999, that unit is 0.00000001, and it's never more than 1. The allowance is at most half a step, and any shortfall gets at least one step, even if it's only rounding. Rounding can still raise a rate if the model is nearly singular, the readings are above 1e11, or the dose times that unit is half a step or more.
@@ -55,7 +57,8 @@ On four cores, 2,000 samples and a million cells take about 5 seconds. Checking 
 
 These rules are proved of the steps that do the work. What lies around those steps is only tested: reading the options, passing your samples, blocks and rate settings on to them, and wording or drawing what they find. Nothing proves that a run never crashes.
 
-- If a samples file is accepted, every non-empty line below its headings has given a sample. The same reader gives a corner for each such line of a blocks file. Reading the values on a line, joining corners into outlines, and which files and outlines are refused, are only tested.
+- If a samples file is accepted, every non-empty line below its headings has given a sample. The same reader gives a corner for each such line of a blocks file. Reading the values on a line, joining corners into outlines, and which other files and outlines are refused, are only tested.
+- No blocks file is accepted in which two rows' names differ only in the case of A to Z, and the check for that refuses no other file.
 - Samples are rejected just when two at one location disagree, and the rejection holds every such sample and no other. Otherwise each location is kept once, with a reading that you gave for it.
 - The grid's cells are centered on multiples of `--cell`, and just cover the bounds. By default those are the smallest rectangle around the samples, or around the outlines if there are blocks. A grid is only refused for having too many cells.
 - A cell belongs to the first block whose outline holds its center, by the rule under "Blocks". It's marked `outside_blocks` just when there are blocks and it's in none. Refusing a block that gets no cell is only tested.

@@ -14,8 +14,8 @@ test "reads a spreadsheet's export, by the rules for samples" {
 }
 
 test "blocks keep the file's order, and are told apart by their names as given" {
-  rows = ["b", "B", "a\u{1}", "a\u{2}"].map(name => triangle(name)).join("")
-  expect parse("name,x,y\n{rows}").map(block => block.name) == ["b", "B", "a\u{fffd}", "a\u{fffd}"]
+  rows = ["b", "C", "a\u{1}", "a\u{2}"].map(name => triangle(name)).join("")
+  expect parse("name,x,y\n{rows}").map(block => block.name) == ["b", "C", "a\u{fffd}", "a\u{fffd}"]
 }
 
 test "says what's wrong with a file, and where" {
@@ -38,6 +38,11 @@ test "a bad outline is refused by its name and its first line" {
 test "a name can't return after another's rows" {
   expect problem("name,x,y\n{triangle("A")}{triangle("B")}{triangle("A")}")
     .starts_with(`line 8: block "A" returns after another block's rows.`)
+}
+
+test "a second spelling is reported at its line, with no control characters" {
+  expect problem("name,x,y\n{triangle("a\u{1}")}{triangle("B")}{triangle("A\u{1}")}")
+    .starts_with("line 8: block \"A\u{fffd}\" differs only in case from \"a\u{fffd}\" above it.")
 }
 
 // The names in a group differ only in the case of A to Z. Those of two groups differ in more.
