@@ -1,9 +1,10 @@
+import math { pi }
 import ./blocks
 import ./fixtures { isotropic, lattice, point }
 import ./grid { Bounds }
 import ./model { Model }
 import ./neighbors { Search }
-import ./samples { parse }
+import ./samples { Sample, parse }
 import ./survey { Survey }
 import ./variogram { Parameters, Variogram }
 
@@ -59,4 +60,42 @@ test "each panel has the outline, and its name on the block and not in its bay" 
 test "a block's name can't add markup" {
   svg = picture_of_block("<script>&\u{1}\u{ffff}")
   expect svg.contains("&lt;script&gt;&amp;") and not svg.contains(each("\u{1}", "\u{ffff}"))
+}
+
+const north_block: [u8] = embed "../examples/north-block.csv"
+
+fn attribute(element: Str, name: Str) -> F64? {
+  rest = try element.cut_text(" {name}=\"").1
+  rest.cut('"').0.to_float()
+}
+
+test "the dots on two parcels 3 km apart just fit a twentieth of the estimated ground" {
+  west = parse(north_block.utf8() else panic("it's text"), "potassium")
+  east = west.map(sample => Sample { ..sample, at: Point { ..sample.at, x: sample.at.x + 3000 } })
+  parameters = Parameters {
+    shape: :spherical,
+    sill: 500.0,
+    nugget: 20.0,
+    range: 110,
+    minor_range: 60,
+    azimuth: 60.0,
+  }
+
+  model = Model(Survey(west + east), Variogram(parameters))
+  grid = Grid.covering(Bounds.around((west + east).map(sample => sample.at)), 2)
+  plan = Plan(model, Search { radius: 60, fewest: 3, most: 16 }, grid, 150.0)
+  ground =
+    F64(plan.cells.count(cell => cell is :estimated(_))) * (520.0 / F64(grid.columns)).powi(2)
+
+  svg = draw(plan)
+  dots = svg.lines().filter(line => line.contains("<title>"))
+  expect dots.size == 3 * (west + east).size
+  for dot in dots {
+    radius = attribute(dot, "r") else panic("a circle has one")
+    border = attribute(dot, "stroke-width") else 1.0
+    covered = F64((west + east).size) * pi * (radius + border / 2.0).powi(2)
+    expect 0.9999 * ground / 20.0 < covered <= ground / 20.0
+  }
+
+  expect svg.count(`r="3"/><text x="26"`) == 3
 }
