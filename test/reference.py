@@ -313,6 +313,39 @@ def svg_maps(printed, columns, rows):
     return maps
 
 
+def check_dots(printed, samples, xs, ys, size, estimated):
+    """Each location on the map has a dot, and they shrink only as far as they have to."""
+    cell_pixels, places = 520 / max(len(xs), len(ys)), {}
+    for index, ((x, y), reading) in enumerate(samples):
+        left, top = (x - xs[0]) / size + 0.5, (ys[0] - y) / size + 0.5
+        if 0 <= left <= len(xs) and 0 <= top <= len(ys):
+            places.setdefault((x, y), (f"S{index}", reading, left * cell_pixels, top * cell_pixels))
+
+    room, full_size = estimated * cell_pixels**2 / 20, len(places) * math.pi * 3.5**2
+    shrinks = full_size > room > 0
+    for panel in ElementTree.fromstring(printed).findall("{*}g"):
+        assert [key.get("r") for key in panel.findall("{*}g/{*}g/{*}circle")] == ["3"]
+        dots = panel.findall("{*}g/{*}circle")
+        assert len(dots) == len(places), (len(dots), places)
+        for dot, (name, reading, left, top) in zip(dots, places.values()):
+            shown_name, shown_reading = dot.findtext("{*}title").split(": ")
+            assert (shown_name, float(shown_reading)) == (name, reading), dot.attrib
+            assert abs(float(dot.get("cx")) - left) < 0.0501, (dot.attrib, left)
+            assert abs(float(dot.get("cy")) - top) < 0.0501, (dot.attrib, top)
+            if shrinks:
+                radius, border = float(dot.get("r")), float(dot.get("stroke-width", 1))
+                covered = len(dots) * math.pi * (radius + border / 2) ** 2
+                assert 0.9999 * room < covered <= room, (covered, room)
+                assert math.isclose(radius, 3 * border, rel_tol=1e-4), dot.attrib
+            else:
+                assert (dot.get("r"), dot.get("stroke-width")) == ("3", None), dot.attrib
+
+    seen["dots that shrink"] += shrinks
+    seen["dots that shrink, with some off the map"] += shrinks and len(places) < len(dict(samples))
+    seen["dots that fit"] += 0 < full_size <= room
+    seen["dots on no estimated cell"] += full_size > 0 == room
+
+
 def check_maps(maps, expected, columns, rows):
     assert len(maps) == len(expected), maps
     for grid, allowed in zip(maps, expected):
@@ -443,6 +476,7 @@ def compare(samples, given):
     assert text.stderr == svg.stderr == result.stderr, (text.stderr, svg.stderr)
     for maps in text_maps(text.stdout), svg_maps(svg.stdout, len(xs), len(ys)):
         check_maps(maps, expected_maps(cells), len(xs), len(ys))
+    check_dots(svg.stdout, samples, xs, ys, millionths(options["cell"]), count["estimated"])
 
 
 def scattered(seed, rng):
@@ -545,6 +579,18 @@ def overshooting(seed, rng):
     return samples, options
 
 
+def two_parcels(seed, rng):
+    """The farther apart they are, the smaller they're drawn. A third may be off the map."""
+    gap = rng.choice([40, 150, 250, 900])
+    places = [(x + start, y) for start in (0, gap) for x in (0, 11, 20) for y in (0, 20)]
+    options = {"shape": "spherical", "sill": 50, "range": 30, "target": 30, "cell": 10}
+    options["radius"] = rng.choice([5, 15, 30, 30])
+    if seed % 3 == 0:
+        places.append((-500, 0))
+        options["bounds"] = f"0,0,{gap + 20},20"
+    return [((x * UNIT, y * UNIT), rng.uniform(0, 60)) for x, y in places], options
+
+
 def in_blocks(seed, rng):
     """Outlines may overlap, be concave or be faulty, and many of their sides run through centers."""
     samples, options = [scattered, lattice, overshooting][seed % 3](seed, rng)
@@ -609,6 +655,9 @@ check(nearly_singular, 60, dict.fromkeys(MARGINS, 10))
 
 WILD = ["wild, only above", "wild, only below", "wild and below zero"]
 check(overshooting, 120, dict.fromkeys(WILD + ["outside, but not wild", "equal readings"], 5))
+
+DOTS = ["dots that fit", "dots that shrink", "dots that shrink, with some off the map"]
+check(two_parcels, 60, dict.fromkeys(DOTS + ["dots on no estimated cell"], 5))
 
 BLOCKS = ["outside_blocks", "the outline of", "gets no cell", "a block that's partly capped"]
 check(in_blocks, 300, dict.fromkeys(STATUSES + BLOCKS, 10))
