@@ -48,6 +48,7 @@
 - A file can look like samples though it couldn't be read as them, as when a heading is repeated or has a stray quote, or its lines end in carriage returns alone.
 - A map on which every cell is unsupported is still written, with a warning and exit code 0.
 - The CSV's amounts have six significant digits. A map's five bands divide its own range of values equally, so compare two maps by their legends. If its values differ by less than a billionth of their size, it has one band.
+- In the SVG, a sample that's off the map has no dot, and doesn't count toward shrinking the others. A dot's place is given to a tenth of a pixel, even when it has shrunk.
 - Corners are rounded to six decimal places, like samples, before anything is judged. A corner in the middle of a straight side is allowed. An outline that doubles back along itself, as one with no area does, touches itself.
 - Blocks' names ignore surrounding spaces. Two that differ in the case of a letter outside A to Z, as `Côte` and `CÔte` do, are two blocks. An empty row doesn't end a block. A control character in a name is shown as � in the CSV and the order too.
 - With `--blocks`, every legend lists `outside the blocks` as its last shade, even if no cell is outside, and advice that would name `--bounds` names `--blocks`.

@@ -26,6 +26,8 @@ Build it with `stet build`, which writes tmp/main. Then try the made-up survey i
 
 **The result** is CSV with the columns `x,y,status,estimate,variance,shortfall`. The status is `estimated`, `unsupported:outside_sampled_area` or `unsupported:too_few_neighbors`, and an unsupported cell's last three fields are empty. The `text` and `svg` formats draw maps of the shortfall, the estimate and its uncertainty. A summary goes to standard error.
 
+The SVG has a dot for each sample. If a panel's dots, with their borders, would add up to more than a twentieth of the area of its estimated cells, they all shrink equally until they just fit that, so zoom in to see them. With no estimated cell, they keep their size.
+
 **Blocks.** `--blocks` names a CSV file with the columns `name`, `x` and `y`, which is read like the samples. Consecutive rows with one name are an outline's corners, in either direction. It may be concave, but needs three corners, can't cross or touch itself, and has to get a cell. A cell belongs to the first block in the file whose outline holds its center. A center on an outline counts as lying a hair east, and a far smaller hair north. The grid covers the outlines, so `--bounds` is refused. All the samples still count, but a cell in no block isn't kriged, and has the status `outside_blocks`. The CSV gains the column `block`, and the SVG draws and names the outlines.
 
 A blocks file is refused if two names differ only in the case of the letters A to Z, such as `Syrah` and `syrah`, wherever their rows are. Other misspellings can still split a block in two, and leave part of its ground out of the order. So check that the order has just the blocks that you expect. Names are shown as you typed them.
@@ -80,7 +82,7 @@ These rules are proved of the steps that do the work. What lies around those ste
 
 **Only tested**
 - The weights sum to one and minimize the expected squared error, and the variance is that error.
-- The built program matches an independent textbook version (test/reference.py) in every row of the CSV, every cell of the text and SVG maps, in its warnings about estimates, and in what it refuses. The 600 random surveys have every shape, anisotropy and equal ranges, lattices, bounds, repeated and disputed samples, wild estimates, and models on both sides of the margin. Another 300 have blocks, which overlap, are concave or faulty, and have sides that run through centers. Their rates and orders are compared too, and then again with a minimum rate. A further 100 have needs that are whole numbers.
+- The built program matches an independent textbook version (test/reference.py) in every row of the CSV, every cell of the text and SVG maps, the SVG's dots, in its warnings about estimates, and in what it refuses. The 660 random surveys have every shape, anisotropy and equal ranges, lattices, distant parcels, bounds, repeated and disputed samples, wild estimates, and models on both sides of the margin. Another 300 have blocks, which overlap, are concave or faulty, and have sides that run through centers. Their rates and orders are compared too, and then again with a minimum rate. A further 100 have needs that are whole numbers.
 - A rate is what exact arithmetic gives from the readings, at many sizes of reading, and a shortfall that's beyond the allowance takes the next step.
 - A sample on the search's edge is nearby and one just beyond it isn't, at any proportions. The test turns the ellipse by quarter turns.
 - Rounding stays well within the search's margin, at any azimuth and proportions. The order of a cell's samples is also tested as a whole, on lattices of every size, and on near ties at any azimuth (test/near_ties.py).

@@ -1,10 +1,12 @@
 // Draws a plan as an SVG picture, with one panel for each quantity.
 import markup
+import math { pi }
 import printf
 import ./geometry { Point, format_length }
 import ./grid { Grid }
 import ./layers { Layer, Quantity, Shade, band_count }
 import ./layout { Layout }
+import ./numbers { format_amount }
 import ./plan { Plan }
 
 // These are in pixels.
@@ -13,6 +15,10 @@ const map_side = 520
 const heading_height = 44
 const legend_width = 300
 const legend_row_height = 24
+const dot_radius = 3.0
+
+// A panel's dots add up to at most this share of the area of its estimated cells.
+const dots_share = 1.0 / 20.0
 
 // Where the grid goes in a panel: its longer side is `map_side`.
 data Frame { cell_pixels: F64, width: F64, height: F64 }
@@ -40,11 +46,12 @@ pub fn draw(plan: Plan) -> Text {
   width = frame.width.ceil() + F64(3 * margin + legend_width)
   height = panel_height * F64(Quantity.all.size) + F64(2 * margin)
 
+  dots = sample_dots(plan, frame)
   blocks: List<Html> = if plan.layout is some(layout) { draw_blocks(layout, frame) } else { [] }
   var panels = List<Html>()
   for index, quantity in Quantity.all {
     panels.push("""
-      <g transform="translate({margin} {panel_height * F64(index)})">{panel(plan, quantity, frame, blocks)}</g>
+      <g transform="translate({margin} {panel_height * F64(index)})">{panel(plan, quantity, frame, dots, blocks)}</g>
       """)
   }
 
@@ -61,14 +68,14 @@ pub fn draw(plan: Plan) -> Text {
   picture.xml()
 }
 
-fn panel(plan: Plan, quantity: Quantity, frame: Frame, blocks: [Html]) -> Html {
+fn panel(plan: Plan, quantity: Quantity, frame: Frame, dots: [Html], blocks: [Html]) -> Html {
   layer = Layer(plan, quantity)
   """
     <text y="{heading_height - 12}" font-size="16" font-weight="bold">{quantity.title}</text>
     <g transform="translate(0 {heading_height})">
     <g transform="scale({frame.cell_pixels})" shape-rendering="crispEdges">{cells(plan, layer)}</g>
     <rect width="{frame.width}" height="{frame.height}" fill="none" stroke="#888"/>
-    {sample_dots(plan, frame)}{blocks}
+    {dots}{blocks}
     <g transform="translate({frame.width + F64(margin)} 0)">{legend(plan, layer)}</g>
     </g>
     """
@@ -97,18 +104,37 @@ fn cells(plan: Plan, layer: Layer) -> List<Html> {
 }
 
 fn sample_dots(plan: Plan, frame: Frame) -> List<Html> {
-  var dots = List<Html>()
-  for sample in plan.samples {
+  shown = plan.samples.filter(sample => {
     (x, y) = frame.pixels(plan.grid, sample.at)
-    if not (0.0 <= x <= frame.width and 0.0 <= y <= frame.height) { continue }
+    0.0 <= x <= frame.width and 0.0 <= y <= frame.height
+  })
+
+  scale = dot_scale(plan, frame, shown.size)
+  radius = format_amount(dot_radius * (scale else 1.0))
+  var dots = List<Html>()
+  for sample in shown {
+    (x, y) = frame.pixels(plan.grid, sample.at)
     tooltip = "{printf.replace_control_chars(sample.name)}: {sample.reading}"
     dots.push("""
-      <circle cx="{x.to_fixed(1)}" cy="{y.to_fixed(1)}" r="3" fill="black" stroke="white"><title>{tooltip}</title></circle>
+      <circle cx="{x.to_fixed(1)}" cy="{y.to_fixed(1)}" r="{radius}" fill="black" stroke="white" stroke-width="{scale.map(width => format_amount(width))}"><title>{tooltip}</title></circle>
 
       """)
   }
 
   dots
+}
+
+// Returns how much to scale the dots and their borders by, or none if they keep their size.
+fn dot_scale(plan: Plan, frame: Frame, dot_count: Int) -> F64? {
+  estimated = plan.cells.count(cell => cell is :estimated(_))
+  room = dots_share * F64(estimated) * frame.cell_pixels.powi(2)
+
+  // A border is a pixel wide by default, and half of it lies outside the radius.
+  covered = F64(dot_count) * pi * (dot_radius + 0.5).powi(2)
+  if estimated == 0 or covered <= room { return none }
+
+  // This leaves a hair to spare, since the sizes are written to six digits.
+  (room / covered).sqrt() * (1.0 - 1e-5)
 }
 
 // The names come last, so that no outline is drawn over one.
@@ -174,7 +200,7 @@ fn legend(plan: Plan, layer: Layer) -> List<Html> {
   }
 
   rows.push(
-    "<circle cx=\"9\" cy=\"{top + 9}\" r=\"3\"/><text x=\"26\" y=\"{top + 14}\">sample</text>"
+    "<circle cx=\"9\" cy=\"{top + 9}\" r=\"{dot_radius}\"/><text x=\"26\" y=\"{top + 14}\">sample</text>"
   )
   rows
 }
