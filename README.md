@@ -89,5 +89,6 @@ These rules are proved of the steps that do the work. What lies around those ste
 - Rounding doesn't leave a cell short that's exactly at the target, within the limit that NOTES.md gives, or draw a pattern on a map that has one value. A legend's numbers are right to a twentieth of a band.
 - Other columns and empty rows change no sample. A line break in any cell is refused, at the line where its row begins.
 - Each option is refused the second time, in any two of its spellings.
+- Numbers below 1e-100 are dropped from the equations, since they'd only slow the run, and that changes no verdict on a model. slow/even_times.py, which is run by hand, checks that surveys of one size take about as long.
 - The order of the rows changes nothing, and nor does the azimuth if the ranges are equal.
 - A kill, a power cut or a failing disk leaves the old saved result or the new one.

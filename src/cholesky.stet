@@ -8,7 +8,12 @@ pub type Factor { size: Size, entries: List<F64> }
 // The rows before `row` are positive definite, and adding this one spoils that.
 pub data NotPositiveDefinite { row: Int }
 
-// `entry(row, column)` gives A, and is only asked about its lower triangle.
+// Distant samples give numbers whose products are subnormal, which some processors multiply very
+// slowly. So any below this count as 0. That's far less than rounding loses from a number near 1.
+const negligible = 1e-100
+
+// `entry(row, column)` gives A, whose diagonal has to be near 1. It's only asked about the lower
+// triangle.
 pub fn factor(size: Size, entry: fn(Int, Int) -> F64) -> Factor {
   var lower = Factor { size: 0, entries: [] }, next = List<F64>()
   for row in 0..size {
@@ -44,14 +49,18 @@ pub fn Factor.solve(self, b: [F64]) -> List<F64> {
 fn Factor.solve_lower(self, edit x: [F64]) {
   for i in 0..@size {
     row = @row(i)
-    x[i] = (x[i] - math.dot(row[..i], x[..i])) / row[i]
+    x[i] = divide(x[i] - math.dot(row[..i], x[..i]), row[i])
   }
 }
 
 fn Factor.solve_upper(self, edit x: [F64]) {
   for i in reverse 0..@size {
     row = @row(i)
-    x[i] /= row[i]
+    x[i] = divide(x[i], row[i])
     for j in 0..i { x[j] -= row[j] * x[i] }
   }
+}
+
+fn divide(number: F64, diagonal: F64) -> F64 {
+  if number.abs() < negligible { 0.0 } else { number / diagonal }
 }

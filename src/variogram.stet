@@ -9,10 +9,16 @@ pub type Shape = spherical | exponential | gaussian | linear
 fn Shape.similarity(self, lag: F64) -> F64 {
   match self {
     :spherical => if lag < 1.0 { 1.0 - lag * (1.5 - 0.5 * lag * lag) } else { 0.0 }
-    :exponential => (-3.0 * lag).exp()
-    :gaussian => (-3.0 * lag * lag).exp()
+    :exponential => decay(3.0 * lag)
+    :gaussian => decay(3.0 * lag * lag)
     :linear => if lag < 1.0 { 1.0 - lag } else { 0.0 }
   }
+}
+
+// It's cut off at about 1e-104, which the solver would drop anyway, since `exp` is very slow when
+// it underflows.
+fn decay(exponent: F64) -> F64 {
+  if exponent > 240.0 { 0.0 } else { (-exponent).exp() }
 }
 
 // The linear shape is only sure to be positive definite for points along one straight line.

@@ -54,3 +54,13 @@ test "with equal ranges, the azimuth changes no lag or correlation at all" (
   expect turned.lag_squared(a, b) == north.lag_squared(a, b)
   expect turned.correlation(a, b) == north.correlation(a, b)
 }
+
+test "a shape that fades keeps to its curve, and is never subnormal" {
+  (shape, power) = each((Shape.exponential, 1), (Shape.gaussian, 2))
+  for x in 1..26_000 by 7 {
+    found = correlation_at(isotropic(shape), x, 0)
+    curve = (-3.0 * (F64(x) / 100.0).powi(power)).exp()
+    expect found.is_near(curve, 1e-12 * curve + 1e-100)
+    expect found == 0.0 or found >= F64.smallest_normal()
+  }
+}
