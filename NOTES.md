@@ -1,9 +1,7 @@
 # Notes
 
 ## Open questions about the spec
-- What should happen when `--min-rate` would raise a rate above `--max-rate`? The ticket for `--min-rate` doesn't say, and rule 14 forbids such a rate. For now:
-  - If only the step takes it over, the raised rate is cut to the maximum, and the cell counts as capped. So with a minimum of 25, a step of 10 and a maximum of 28, a rate of 10 becomes 28, and not 30.
-  - A minimum above the maximum is refused with exit code 2, even if no cell turns out to be short, since no rate for a short cell could keep both rules 14 and 16.
+None.
 
 ## Rules that must always hold
 1. If my samples disagree at one spot, I'm told the name of each. They're never averaged, and none is picked for me.
@@ -53,3 +51,4 @@
 - Blocks' names ignore surrounding spaces. Two that differ in the case of a letter outside A to Z, as `Côte` and `CÔte` do, are two blocks. An empty row doesn't end a block. A control character in a name is shown as � in the CSV and the order too.
 - With `--blocks`, every legend lists `outside the blocks` as its last shade, even if no cell is outside, and advice that would name `--bounds` names `--blocks`.
 - `--max-rate` needn't be a multiple of `--rate-step`, and may be below it. A cell counts as capped even if only the rounding up, or the raise for `--min-rate`, took it over the maximum.
+- A `--min-rate` above `--max-rate` is refused even if no cell turns out to be short.

@@ -42,7 +42,7 @@ A blocks file is refused if two names differ only in the case of the letters A t
 
 **A wild estimate** is one that's above the file's highest reading, or below its lowest, by more than a quarter of the gap between them. It's given as it is, but the summary warns of it, since its variance can still be small. A larger `--nugget` or another `--shape` may help. Readings that are all equal never bring the warning.
 
-**`--out`** replaces an earlier result, but refuses your samples file, your blocks file, and any file that looks like either: one whose first non-empty row has the headings `name`, `x` and `y`. Samples under other headings, and a shell's `>` or `>>`, aren't noticed.
+**`--out`** replaces an earlier result, but refuses your samples file, your blocks file, and any file that looks like either: one whose first non-empty row has the headings `name`, `x` and `y`. It doesn't recognize samples that are under other headings, have semicolons or tabs, are in UTF-16, or have a title above their headings. So if you convert such a file on its way in, `--out` can replace the original. A shell's `>` or `>>` isn't noticed either.
 
 | Exit code | Meaning |
 |-|-|

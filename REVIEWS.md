@@ -1,5 +1,7 @@
 # Reviews
 
+The three bugs below have since been fixed, and the owner has settled all eight questions. A repeated option (2) and names that differ only in case (6) are now refused. The rest stay as built.
+
 ## 2027-01-07, at 75b257c
 
 One bug was found. The program wasn't changed.
