@@ -179,15 +179,20 @@ fn offer(
   prove if can_rank and place > 0 {
     outranks(ellipse, cell, nearest[place - 1].at, candidate.at)
   } by {
+    // The floats agree with the exact order.
     prove floats_agree(variogram, cell, nearest[place - 1], candidate)
+
+    // And the search put the candidate after this neighbor.
     prove comes_before(variogram, cell, nearest[place - 1], candidate)
   }
 
   prove if can_rank and place < nearest.size {
     outranks(ellipse, cell, candidate.at, nearest[place].at)
   } by {
-    // The floats put the candidate first, and they agree with the exact order.
+    // The floats agree with the exact order.
     prove floats_agree(variogram, cell, nearest[place], candidate)
+
+    // And the search put the candidate before this one.
     prove not comes_before(variogram, cell, nearest[place], candidate)
   }
 
