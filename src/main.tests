@@ -44,6 +44,11 @@ fn changed(usual: Str, changes: Str) -> Text {
   kept + changes
 }
 
+// Runs `scene` on a simulated machine that has these files and the real main.
+pub fn with_machine(files: [(Str, [u8])], scene: fn()) {
+  scenarios.run(main, autostart: false, files: files, scene)
+}
+
 fn with_tool(scene: fn()) {
   scenarios.run(main, autostart: false, files: [("in", triangle), ("map", "the old map")], scene)
 }
@@ -54,76 +59,6 @@ test "prints or saves a row for each cell" with scenarios {
       == CommandResult { stdout: triangle_csv, stderr: triangle_summary }
     expect run_command("in {settings} -o map") == CommandResult { stderr: triangle_summary }
     expect read_file("map") == triangle_csv
-  })
-}
-
-test "draws the same plan in a terminal" with scenarios {
-  with_tool(() => {
-    expect run_command("in {settings} --format text").stdout == """
-      North is up. The top left cell is centered on (0, 20).
-
-      Shortfall: where to fertilize
-      2 . .
-      2 2 .
-      5 2 -
-
-        -  none: at least 25
-        1  0 to 3
-        2  3 to 6
-        3  6 to 9
-        4  9 to 12
-        5  12 to 15
-        ?  unsupported: too few samples nearby
-        .  unsupported: outside the sampled area
-
-      Estimate
-      3 . .
-      3 3 .
-      1 3 5
-
-        1  10 to 14
-        2  14 to 18
-        3  18 to 22
-        4  22 to 26
-        5  26 to 30
-        ?  unsupported: too few samples nearby
-        .  unsupported: outside the sampled area
-
-      Uncertainty: the square root of the variance
-      1 . .
-      5 5 .
-      1 5 1
-
-        1  0 to 0.5657
-        2  0.5657 to 1.131
-        3  1.131 to 1.697
-        4  1.697 to 2.263
-        5  2.263 to 2.828
-        ?  unsupported: too few samples nearby
-        .  unsupported: outside the sampled area
-
-      """
-  })
-}
-
-test "a map with one value, or none, has a legend to match" with scenarios {
-  with_tool(() => {
-    one_cell = run_command("in {settings} --format text --bounds 20,0,20,0").stdout
-    expect one_cell.contains("fertilize\n-\n\n  -  none: at least 25\n  ?")
-    expect one_cell.contains("Estimate\n1\n\n  1  30\n  ?")
-    expect run_command("in {settings} --format text --radius 1").stdout
-      .contains("Estimate\n? . .\n? ? .\n? ? ?\n\n  ?")
-  })
-}
-
-test "the options choose the nutrient, the rectangle and the neighbors" with scenarios {
-  with_tool(() => {
-    write_file("in", "name,x,y,N,K\nA,0,0,1,10\nB,20,0,1,30\nC,0,20,1,20\n")
-    command = "in {settings} --nutrient K --bounds 10,0,10,0"
-    expect run_command("{command} --min-neighbors 1 --max-neighbors 2").stdout
-      .ends_with("shortfall\n10,0,estimated,20,9,5\n")
-    expect run_command("{command} --radius 15").stdout
-      .ends_with("shortfall\n10,0,unsupported:too_few_neighbors,,,\n")
   })
 }
 
@@ -215,111 +150,6 @@ test "two runs that save the same map don't mix their results" with scenarios {
   with_tool(() => check_concurrent("in {settings} -o map", "in {higher} -o map"))
 }
 
-// Returns the CSV's rows, without its heading.
-fn cells_for(rows: Str, options: Str) -> Text {
-  write_file("in", "name,x,y,value\n{rows}")
-  run_command("in --shape spherical --sill 500 --nugget 100 --target 150 {options}").stdout
-    .trim_prefix("x,y,status,estimate,variance,shortfall\n")
-}
-
-test "of equally near samples, a cell uses the western and then the southern" with scenarios {
-  square = "SW,0,0,120\nSE,20,0,170\nNW,0,20,140\nNE,20,20,200\n"
-  three = "--range 60 --cell 10 --bounds 10,10,10,10 --max-neighbors 3"
-  one = "--cell 10 --min-neighbors 1 --max-neighbors 1"
-  with_tool(() => {
-    expect cells_for(square, "{three} --azimuth 90") == "10,10,estimated,145.333,265.823,4.66665\n"
-    expect cells_for(square, "{three} --minor-range 30 --azimuth 270")
-      == "10,10,estimated,143.796,356.444,6.20378\n"
-
-    diagonal = "A,-20,10,100\nB,-10,20,200\nC,10,-20,160\nD,20,-10,180\n"
-    expect cells_for(diagonal, "{one} --bounds 0,0,0,0 --range 100 --minor-range 50 --azimuth 45")
-      == "0,0,estimated,100,684.311,50\n"
-
-    circle = """
-      E,512325,4251000,190
-      NE,512315,4251020,175
-      N,512300,4251025,160
-      NW,512280,4251015,140
-      SW,512280,4250985,110
-      S,512307,4250976,180
-      """
-    expect cells_for(circle, "{one} --bounds 512300,4251000,512300,4251000 --range 60 --azimuth 30")
-      == "512300,4251000,estimated,110,671.065,40\n"
-  })
-}
-
-test "ties on a regular grid follow the rule with the default azimuth and neighbors"
-    with scenarios {
-  readings = [
-    [166, 172, 158, 141, 133],
-    [170, 161, 149, 128, 137],
-    [163, 152, 138, 131, 146],
-    [155, 147, 144, 153, 168],
-    [149, 156, 162, 171, 183],
-  ]
-  var rows = ""
-  for y, row in readings {
-    for x, reading in row { rows.add("R{y + 1}-{x + 1},{x * 25},{y * 25},{reading}\n") }
-  }
-
-  with_tool(() => {
-    expect cells_for(rows, "--range 110 --cell 5 --bounds 25,10,75,10") == """
-      25,10,estimated,165.232,193.332,0
-      30,10,estimated,163.393,195.977,0
-      35,10,estimated,161.053,199.899,0
-      40,10,estimated,158.501,199.927,0
-      45,10,estimated,155.77,196.056,0
-      50,10,estimated,152.669,193.425,0
-      55,10,estimated,149.529,196.03,0.470624
-      60,10,estimated,146.268,199.927,3.73193
-      65,10,estimated,143.229,199.899,6.77132
-      70,10,estimated,140.548,195.975,9.45221
-      75,10,estimated,138.295,193.332,11.705
-
-      """
-  })
-}
-
-test "a sample that's nearer by a millionth isn't in a tie" with scenarios {
-  rows = "SW,0,0,120\nSE,20,0,170\nNW,0,20,140\nNE,19.999999,20,200\n"
-  one = "--range 60 --cell 10 --bounds 10,10,10,10 --min-neighbors 1 --max-neighbors 1"
-  with_tool(() => {
-    expect cells_for(rows, "{one} --azimuth 90") == "10,10,estimated,200,477.605,0\n"
-  })
-}
-
-test "with one range, the azimuth doesn't decide whether a sample is nearby" with scenarios {
-  // A is as far beyond the circle as the allowance for rounding reaches.
-  rows = "A,10,0.00001,10\nB,-5,2,20\nC,0,-5,30\n"
-  options = "--range 10 --cell 10 --bounds 0,0,0,0"
-  with_tool(() => expect cells_for(rows, "{options} --azimuth 30") == cells_for(rows, options))
-}
-
-test "samples on the edge of a very narrow search are nearby" with scenarios {
-  rows = "A,30000,4,10\nB,30000,-4,10\nC,-30000,4,10\nD,-30000,-4,10\n"
-  options = "--range 50000 --minor-range 5 --azimuth {each(90, 270)} --cell 1 --bounds 0,0,0,0"
-  with_tool(() => expect cells_for(rows, options) == "0,0,estimated,10,625,140\n")
-}
-
-test "a field with the same estimate everywhere is drawn in one shade" with scenarios {
-  rows = "A,-1,-1,195\nB,41,-1,169\nC,-1,41,129\nD,41,41,122\nE,19,19,189\nF,8,31,119\n"
-  with_tool(() => {
-    write_file("in", "name,x,y,value\n{rows}")
-    expect run_command("in {settings} --radius 100 --format text").stdout
-      .contains("Estimate\n{"1 1 1 1 1\n".repeat(5)}\n  1  153.8\n  ?")
-  })
-}
-
-test "a cell that's exactly at the target isn't short of it" with scenarios {
-  model = "--shape spherical --sill 100 --nugget 10 --range 110"
-  with_tool(() => {
-    write_file("in", "name,x,y,value\nA,0,0,0.6\nB,0,50,0.3\nC,50,0,1.3\nD,50,50,1.0\n")
-    result = run_command("in {model} --cell 25 --bounds 25,25,25,25 --target 0.8")
-    expect result.stdout.ends_with("\n25,25,estimated,0.8,49.0172,0\n")
-    expect result.stderr.ends_with("Short of the target of 0.8: 0\n")
-  })
-}
-
 test "an estimate of exactly zero isn't reported as below zero" with scenarios {
   with_tool(() => {
     // Along a line, the linear shape gives no weight to C between A and B.
@@ -327,14 +157,6 @@ test "an estimate of exactly zero isn't reported as below zero" with scenarios {
     result = run_command("in --shape linear --sill 9 --range 99 --cell 1 --target 0")
     expect result.stderr.ends_with("Short of the target of 0: 0\n")
     expect result.stdout.count(",estimated,0,") == 21
-  })
-}
-
-test "a legend tells apart the bands of large readings that vary little" with scenarios {
-  with_tool(() => {
-    write_file("in", "name,x,y,value\nA,0,0,12000\nB,20,0,12020\nC,0,20,12010\n")
-    expect run_command("in {settings} --format text").stdout
-      .contains("  1  12000 to 12004\n  2  12004 to 12008\n  3  12008 to 12012\n")
   })
 }
 
