@@ -1,5 +1,4 @@
 // These tests run the real main on a simulated machine.
-import random
 import server/scenarios {
   CommandResult, check_all_or_nothing, check_concurrent, read_file, read_file_bytes, run_command,
   write_file,
@@ -11,29 +10,6 @@ const triangle = "name,x,y,value\nA,0,0,10\nB,20,0,30\nC,0,20,20\n"
 // With a pure nugget, an estimate is the mean of n neighbors, and its variance is sill * (1 + 1/n).
 const settings = "--shape spherical --sill 6 --nugget 6 --range 50 --cell 10 --target 25"
 
-const triangle_csv = """
-  x,y,status,estimate,variance,shortfall
-  0,20,estimated,20,0,5
-  10,20,unsupported:outside_sampled_area,,,
-  20,20,unsupported:outside_sampled_area,,,
-  0,10,estimated,20,8,5
-  10,10,estimated,20,8,5
-  20,10,unsupported:outside_sampled_area,,,
-  0,0,estimated,10,0,15
-  10,0,estimated,20,8,5
-  20,0,estimated,30,0,0
-
-  """
-
-const triangle_summary = """
-  Sampled locations: 3
-  Cells: 3 by 3, each 10 wide
-  Estimated: 6
-  Unsupported: 3 outside the sampled area, 0 with too few samples nearby
-  Short of the target of 25: 5, by up to 15
-
-  """
-
 // Adds `changes` to the `usual` options, in place of any with the same names.
 fn changed(usual: Str, changes: Str) -> Text {
   var kept = ""
@@ -44,22 +20,11 @@ fn changed(usual: Str, changes: Str) -> Text {
   kept + changes
 }
 
-// Runs `scene` on a simulated machine that has these files and the real main.
-pub fn with_machine(files: [(Str, [u8])], scene: fn()) {
-  scenarios.run(main, autostart: false, files: files, scene)
-}
+// Runs `scene` on a simulated machine that has the real main.
+pub fn with_machine(scene: fn()) { scenarios.run(main, autostart: false, scene) }
 
 fn with_tool(scene: fn()) {
   scenarios.run(main, autostart: false, files: [("in", triangle), ("map", "the old map")], scene)
-}
-
-test "prints or saves a row for each cell" with scenarios {
-  with_tool(() => {
-    expect run_command("in {settings}")
-      == CommandResult { stdout: triangle_csv, stderr: triangle_summary }
-    expect run_command("in {settings} -o map") == CommandResult { stderr: triangle_summary }
-    expect read_file("map") == triangle_csv
-  })
 }
 
 test "an empty map isn't reported as soil that has enough" with scenarios {
@@ -124,7 +89,6 @@ test "a wrong option is explained" with scenarios {
     ("--bounds 5,0,1,1", "WEST,SOUTH,EAST,NORTH"),
     ("--cell 0.001", "20,001 by 20,001 cells"),
     ("--nutrient zinc", "in: the first line has no column named \"zinc\""),
-    ("-o ./in", "--out would overwrite the samples"),
   )
   with_tool(() => {
     result = run_command("in {changed(settings, option)}")
@@ -133,21 +97,11 @@ test "a wrong option is explained" with scenarios {
   })
 }
 
-test "a file that can't be read or written has its own exit code" with scenarios {
+test "a file that can't be read has its own exit code" with scenarios {
   with_tool(() => {
     expect run_command("missing {settings}")
       == CommandResult { exit_code: 2, stderr: "krige: missing: no such file or folder\n" }
-    expect run_command("in {settings} -o missing/map").exit_code == 3
   })
-}
-
-test "whatever fails, the saved map is the old one or the new one" with scenarios {
-  with_tool(() => check_all_or_nothing("in {settings} -o map"))
-}
-
-test "two runs that save the same map don't mix their results" with scenarios {
-  higher = changed(settings, "--target 40")
-  with_tool(() => check_concurrent("in {settings} -o map", "in {higher} -o map"))
 }
 
 test "an estimate of exactly zero isn't reported as below zero" with scenarios {
@@ -193,88 +147,11 @@ test "quoted cells on one line, and CR LF line ends, are read" with scenarios {
   })
 }
 
-test "--out doesn't replace samples that the run didn't read" with scenarios {
-  full = ",,,\nY, Name ,boron,X\n0,A,100,0\n0,B,120,10\n10,C,140,0\n10,E,160,10\n"
-  with_tool(() => {
-    write_file("in", "name,x,y,value\nA,0,0,100\nB,10,0,120\nC,0,10,140\n")
-    write_file("full", full)
-    result = run_command("in {spherical} -o full")
-    expect result.exit_code == 2 and result.stdout == ""
-    expect result.stderr.contains("would overwrite")
-    expect read_file("full") == full
-  })
-}
-
-// Draws a file with these headings, in any order and spelling, among others and above any rows.
-fn file_headed(edit rng: random.Rng, headings: [Text]) -> List<u8> {
-  var cells = List<Text>()
-  for heading in headings {
-    cells.push(pick(edit rng, [heading, " {heading.upper_ascii()}\t", "\"{heading} \""]))
-  }
-
-  for _ in 0..rng.below(4) {
-    cells.push(pick(edit rng, [
-      "",
-      "value",
-      "~g/kg",
-      `12" deep`,
-      `"a"",name,x,y,"`,
-      "\"lab\nnotes\"",
-    ]))
-  }
-
-  rng.shuffle(edit cells)
-  ending = pick(edit rng, ["\n", "\r\n", "\r"])
-  var text = pick(edit rng, ["", "\u{feff}"])
-  for _ in 0..rng.below(3) {
-    text += pick(edit rng, ["", ",,,", `""," "`, "\u{a0}"]) + ending
-  }
-
-  text += cells.join(",") + pick(edit rng, ["", "", `,"open`])
-  for _ in 0..rng.below(3) {
-    text += ending + pick(edit rng, ["", "name,x,y", `A,"`, `"~"~`])
-  }
-
-  // A ~ stands for Latin-1's µ, which isn't UTF-8.
-  text.bytes.map(byte => if byte == '~' { u8(0xb5) } else { byte })
-}
-
-fn pick(edit rng: random.Rng, choices: [Text]) -> Text { choices[rng.below(choices.size)] }
-
-test "--out keeps a file just when it's headed name, x and y" (seed: u32) with scenarios {
-  var rng = random.new(seed), headings: List<Text> = ["name", "x", "y"]
-  if rng.below(4) == 0 { headings.push(pick(edit rng, headings)) }
-  kept = file_headed(edit rng, headings)
-  left_out = pick(edit rng, headings)
-  replaced = file_headed(edit rng, headings.filter(heading => heading != left_out))
-  with_tool(() => {
-    write_file("map", kept)
-    result = run_command("in {settings} -o map")
-    expect result.exit_code == 2 and result.stderr.contains("would overwrite")
-    expect read_file_bytes("map") == kept
-
-    write_file("map", replaced)
-    expect run_command("in {settings} -o map").exit_code == 0
-    expect read_file("map") == triangle_csv
-  })
-}
-
 // An order needs blocks and a dose, so it's given a block around all the cells from 0 to 20.
 fn ask_for(format: Format) -> Text {
   if format != :order { return "--format {format.name}" }
   write_file("all", "name,x,y\nAll,0,0\nAll,21,0\nAll,21,21\nAll,0,21\n")
   "--format order --blocks all --dose 1 --max-rate 100"
-}
-
-test "an earlier map is replaced, whatever its format" with scenarios {
-  format = each(Format.all)
-  with_tool(() => {
-    expect run_command("in {settings} {ask_for(format)} -o map").exit_code == 0
-    write_file("in", "name,x,y,value\nA,0,0,100\nB,10,0,120\nC,0,10,140\nE,10,10,160\n")
-    result = run_command("in {spherical} -o map")
-    expect result.exit_code == 0 and result.stdout == ""
-    expect read_file("map") == square_csv
-  })
 }
 
 const gaussian = "--shape gaussian --sill 500 --range 60 --target 150 --cell 10"
@@ -450,23 +327,6 @@ test "with blocks, --bounds is refused and never advised" with scenarios {
     expect_refused("--cell 0.001", "larger --cell or smaller --bounds,")
     expect run_command("in --blocks blocks {spherical} --radius 1").stderr
       .contains("no cell has an estimate. Check --cell, --blocks,")
-  })
-}
-
-test "--out keeps the blocks, and replaces a result that was made from them" with scenarios {
-  with_blocks(four_samples, [("name", whole)], () => {
-    command = "in --blocks blocks {spherical} --dose 2 --max-rate 99"
-    given = read_file("blocks")
-    expect run_command("{command} -o ./blocks")
-      == CommandResult { exit_code: 2, stderr: "krige: --out would overwrite the blocks\n" }
-    expect run_command("in {spherical} -o blocks").exit_code == 2
-    expect read_file("blocks") == given
-
-    for format in Format.all {
-      expect run_command("{command} --format {format.name} -o map").exit_code == 0
-      expect run_command("{command} -o map").exit_code == 0
-      expect read_file("map") == run_command(command).stdout
-    }
   })
 }
 

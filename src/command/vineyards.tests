@@ -1,20 +1,54 @@
 // What the tests in this folder share. They run the real main on a simulated machine.
-import server/scenarios { CommandResult, read_file_bytes, run_command }
+import server/scenarios { CommandResult, read_file_bytes, run_command, write_file }
 import ../main { with_machine }
+import ../options { Format }
 
 const usual_options = "--shape spherical --sill 500 --range 60 --target 150 --cell 10"
 
-// The samples are in the file `in`, and any blocks in `blocks`. An earlier result is in `map`.
+// Each block is a name as the file spells it, and its corners with spaces between them.
+pub type Outlines = List<(Text, Text)>
+
+// The samples go in the file `in`, and any blocks in `blocks`. The file `map` is for --out.
 pub data Vineyard {
   headings: Text = "name,x,y,value\n",
   samples: Text,
   options: Text = "",  // how its options differ from the usual ones
+  blocks: Outlines = [],
+  map: List<u8> = copy "the old map".bytes,
+  other_files: List<(Text, Text)> = [],
 }
 
 // With a pure nugget, an estimate is the mean of n neighbors, and its variance is sill * (1 + 1/n).
 pub const triangle = Vineyard {
   samples: "A,0,0,10\nB,20,0,30\nC,0,20,20\n",
   options: "--sill 6 --nugget 6 --range 50 --target 25",
+}
+
+pub const square = Vineyard { samples: "A,0,0,100\nB,10,0,120\nC,0,10,140\nE,10,10,160\n" }
+
+pub const square_csv = """
+  x,y,status,estimate,variance,shortfall
+  0,10,estimated,140,0,10
+  10,10,estimated,160,0,0
+  0,0,estimated,100,0,50
+  10,0,estimated,120,0,30
+
+  """
+
+pub const ell = "0,0 20,0 20,10 10,10 10,20 0,20"
+pub const whole = "0,0 30,0 30,20 0,20"
+pub const oblong = Vineyard { samples: "A,0,0,100\nB,30,0,160\nC,0,20,130\nD,30,20,180\n" }
+pub const oblong_with_ell = Vineyard { ..oblong, blocks: [("West", ell)] }
+
+// An order needs blocks and a dose, so it's given a block around all the cells from 0 to 20.
+pub fn Vineyard.in_format(self, format: Format) -> Vineyard {
+  options = "{@options} --format {format.name}"
+  if format != :order { return Vineyard { ..self, options } }
+  Vineyard {
+    ..self,
+    options: "{options} --dose 1 --max-rate 100",
+    blocks: [("All", "0,0 21,0 21,21 0,21")],
+  }
 }
 
 // Adds `changes` to `options`, in place of any with the same names.
@@ -28,12 +62,27 @@ fn changed(options: Str, changes: Str) -> Text {
 }
 
 pub fn Vineyard.command(self, changes: Str = "") -> Text {
-  "in {changed(changed(usual_options, @options), changes)}"
+  usual = if @blocks.is_empty() { usual_options } else { "--blocks blocks {usual_options}" }
+  "in {changed(changed(usual, @options), changes)}"
+}
+
+// Returns each file's name and contents.
+fn Vineyard.files(self) -> List<(Text, List<u8>)> {
+  var texts = @other_files + [("in", @headings + @samples)]
+  if not @blocks.is_empty() {
+    rows = @blocks.flat_map(((name, corners)) => corners.words().map(at => "{name},{at}\n"))
+    texts.push(("blocks", "name,x,y\n{rows.join("")}"))
+  }
+
+  texts.map(((name, text)) => (name, copy text.bytes)) + [("map", @map)]
 }
 
 // This is for a test that looks at the files, or has one run follow another.
 pub fn Vineyard.with_files(self, scene: fn()) {
-  with_machine([("in", @headings + @samples), ("map", "the old map")], scene)
+  with_machine(() => {
+    for (name, contents) in @files() { write_file(name, contents) }
+    scene()
+  })
 }
 
 // Each run has a fresh machine.
@@ -41,4 +90,20 @@ pub fn Vineyard.run(self, changes: Str = "") -> CommandResult {
   var result = CommandResult {}
   @with_files(() => { result = run_command(@command(changes)) })
   result
+}
+
+// A refused run gives only its explanation, with or without --out, and changes no file. This
+// returns all of the explanation.
+pub fn Vineyard.expect_refused(self, changes: Str, explanation: Str, exit_code: Int = 2) -> Text {
+  var result = CommandResult {}
+  @with_files(() => {
+    command = @command(changes)
+    result = run_command(command)
+    expect result.exit_code == exit_code and result.stdout == ""
+    expect result.stderr.contains(explanation)
+    if not changes.words().has("-o") { expect run_command("{command} -o map") == result }
+    for (name, contents) in @files() { expect read_file_bytes(name) == contents }
+  })
+
+  result.stderr
 }
