@@ -7,9 +7,6 @@ import system { FakeDisk }
 
 const triangle = "name,x,y,value\nA,0,0,10\nB,20,0,30\nC,0,20,20\n"
 
-// With a pure nugget, an estimate is the mean of n neighbors, and its variance is sill * (1 + 1/n).
-const settings = "--shape spherical --sill 6 --nugget 6 --range 50 --cell 10 --target 25"
-
 // Adds `changes` to the `usual` options, in place of any with the same names.
 fn changed(usual: Str, changes: Str) -> Text {
   var kept = ""
@@ -27,184 +24,9 @@ fn with_tool(scene: fn()) {
   scenarios.run(main, autostart: false, files: [("in", triangle), ("map", "the old map")], scene)
 }
 
-test "an empty map isn't reported as soil that has enough" with scenarios {
-  with_tool(() => {
-    expect run_command("in {settings} --radius 1").stderr.ends_with("""
-      Unsupported: 3 outside the sampled area, 6 with too few samples nearby
-      Warning: no cell has an estimate. Check --cell, --bounds, --radius and --min-neighbors.
-
-      """)
-  })
-}
-
-test "an estimate below zero is given as it is, with a warning" with scenarios {
-  with_tool(() => {
-    write_file("in", "name,x,y,value\nA,0,0,0\nB,20,0,0\nC,30,0,90\n")
-    result = run_command("in --shape gaussian --sill 9 --range 99 --cell 10 --target 5")
-    expect result.stdout.contains("\n10,0,estimated,-")
-    expect result.stderr.contains("Warning: 1 estimate is below zero")
-  })
-}
-
-test "samples that disagree are named, and the old map stays" with scenarios {
-  with_tool(() => {
-    write_file("in", "{triangle}D,20,0,31\n")
-    stderr = """
-      krige: samples at one location disagree, and are never averaged:
-        at (20, 0): B (line 3) reads 30, D (line 5) reads 31
-      Correct or remove the wrong ones, and run again.
-
-      """
-    expect run_command("in {settings} -o map") == CommandResult { exit_code: 1, stderr }
-    expect read_file("map") == "the old map"
-  })
-}
-
-test "a model is refused for the samples or for a cell, and nothing is printed" with scenarios {
-  (gap, explanation) =
-    each((-1, "isn't positive definite"), (21, "negative variance at (213, 213)"))
-  var rows = "name,x,y,value\n"
-  for i in 0..36 {
-    if i != gap { rows.add("S{i},{i % 6 * 71},{i / 6 * 71},5\n") }
-  }
-
-  with_tool(() => {
-    write_file("in", rows)
-    model = "--shape linear --sill 1 --range 100 --radius 999 --max-neighbors 99"
-    result = run_command("in {model} --cell 71 --target 9")
-    expect result.exit_code == 1 and result.stdout == "" and result.stderr.contains(explanation)
-  })
-}
-
-test "a wrong option is explained" with scenarios {
-  (option, explanation) = each(
-    ("--nugget 7", "--nugget can't be above --sill"),
-    ("--minor-range 51", "--minor-range can't be above --range"),
-    ("--min-neighbors 17", "--min-neighbors can't be above --max-neighbors"),
-    ("--min-neighbors 0", "has to be at least 1"),
-    ("--range 0", "has to be above 0"),
-    ("--cell -1", "has to be above 0"),
-    ("--sill 0", "has to be above 0"),
-    ("--target -1", "has to be from 0"),
-    ("--bounds 5,0,1,1", "WEST,SOUTH,EAST,NORTH"),
-    ("--cell 0.001", "20,001 by 20,001 cells"),
-    ("--nutrient zinc", "in: the first line has no column named \"zinc\""),
-  )
-  with_tool(() => {
-    result = run_command("in {changed(settings, option)}")
-    expect result.exit_code == 2 and result.stdout == "" and result.stderr.contains(explanation)
-    expect read_file("in") == triangle
-  })
-}
-
-test "a file that can't be read has its own exit code" with scenarios {
-  with_tool(() => {
-    expect run_command("missing {settings}")
-      == CommandResult { exit_code: 2, stderr: "krige: missing: no such file or folder\n" }
-  })
-}
-
-test "an estimate of exactly zero isn't reported as below zero" with scenarios {
-  with_tool(() => {
-    // Along a line, the linear shape gives no weight to C between A and B.
-    write_file("in", "name,x,y,value\nA,0,0,0\nB,20,0,0\nC,30,0,90\n")
-    result = run_command("in --shape linear --sill 9 --range 99 --cell 1 --target 0")
-    expect result.stderr.ends_with("Short of the target of 0: 0\n")
-    expect result.stdout.count(",estimated,0,") == 21
-  })
-}
-
 const spherical = "--shape spherical --sill 500 --range 60 --target 150 --cell 10"
 
-test "ditto marks are refused, and don't hide the samples between them" with scenarios {
-  rows = "A,0,0,100,clay\nB,10,0,120,clay\nC,0,10,140,\"\nD,0,0,190,sand\nE,10,10,160,\"\n"
-  with_tool(() => {
-    write_file("in", "name,x,y,value,notes\n{rows}")
-    result = run_command("in {spherical}")
-    expect result.exit_code == 2 and result.stdout == ""
-    expect result.stderr.starts_with("krige: in: line 4: a cell spans lines")
-    expect result.stderr.contains("Look for a stray quote")
-    expect run_command("in {spherical} -o map") == result
-    expect read_file("map") == "the old map"
-  })
-}
-
-const square_csv = """
-  x,y,status,estimate,variance,shortfall
-  0,10,estimated,140,0,10
-  10,10,estimated,160,0,0
-  0,0,estimated,100,0,50
-  10,0,estimated,120,0,30
-
-  """
-
-test "quoted cells on one line, and CR LF line ends, are read" with scenarios {
-  rows = [`A,0,0,100,"clay, wet"`, `B,10,0,120,""""`, `C,0,10,140,"12"" deep"`, `E,10,10,160,""""`]
-  with_tool(() => {
-    write_file("in", "name,x,y,value,notes\r\n{rows.join("\r\n")}\r\n")
-    result = run_command("in {spherical}")
-    expect result.exit_code == 0 and result.stdout == square_csv
-  })
-}
-
-// An order needs blocks and a dose, so it's given a block around all the cells from 0 to 20.
-fn ask_for(format: Format) -> Text {
-  if format != :order { return "--format {format.name}" }
-  write_file("all", "name,x,y\nAll,0,0\nAll,21,0\nAll,21,21\nAll,0,21\n")
-  "--format order --blocks all --dose 1 --max-rate 100"
-}
-
 const gaussian = "--shape gaussian --sill 500 --range 60 --target 150 --cell 10"
-
-test "wild estimates are given as they are, with a warning in every format" with scenarios {
-  with_tool(() => {
-    write_file("in", "name,x,y,value\nA,0,0,200\nB,1,0,180\nC,20,0,190\nD,0,20,190\n")
-    expect run_command("in {gaussian}").stdout == """
-      x,y,status,estimate,variance,shortfall
-      0,20,estimated,190,0,0
-      10,20,unsupported:outside_sampled_area,,,
-      20,20,unsupported:outside_sampled_area,,,
-      0,10,estimated,171.257,8.37181,0
-      10,10,estimated,74.2125,18.9143,75.7875
-      20,10,unsupported:outside_sampled_area,,,
-      0,0,estimated,200,0,0
-      10,0,estimated,89.7664,0.307503,60.2336
-      20,0,estimated,190,0,0
-
-      """
-    for format in Format.all {
-      result = run_command("in {gaussian} {ask_for(format)}")
-      product = if format == :order {
-        "Product: 2 kg, leaving out 0.03 ha that's unsupported\n"
-      } else {
-        ""
-      }
-
-      expect result.exit_code == 0
-      expect result.stderr.ends_with("""
-        Short of the target of 150: 2, by up to 75.79
-        Warning: 3 estimates are far outside the readings, which run from 180 to 200. A larger --nugget or another --shape may help.
-        {product}
-        """)
-    }
-  })
-}
-
-test "an estimate is judged by all the readings, whatever the bounds" with scenarios {
-  with_tool(() => {
-    write_file("in", "name,x,y,value\nA,0,0,100\nB,1,0,200\nC,20,0,150\nD,0,20,150\n")
-    result = run_command("in {gaussian} --bounds 10,10,20,10")
-    expect result.exit_code == 0 and result.stdout == """
-      x,y,status,estimate,variance,shortfall
-      10,10,estimated,728.938,18.9143,0
-      20,10,unsupported:outside_sampled_area,,,
-
-      """
-    expect result.stderr.contains(
-      "Warning: 1 estimate is far outside the readings, which run from 100 to 200."
-    )
-  })
-}
 
 test "an --out that can't be read isn't taken for one that holds no samples"
     with Fs, Disk, FileInfo, FileControl = FakeDisk.new() {
@@ -369,31 +191,6 @@ test "the step is 1 by default, and a cell outside the blocks has no rate" with 
     expect run_command("in --blocks blocks {spherical} --dose 2 --max-rate 99").stdout
       .contains("\n0,10,estimated,116.639,126.871,33.3609,West,67\n10,10,outside_blocks,,,,,\n")
   })
-}
-
-test "the options for rates have to be in range, and to come together" with scenarios {
-  (options, explanation) = each(
-    ("--dose 2 --max-rate 9", "--dose needs both --blocks and --max-rate"),
-    ("--blocks blocks --dose 2", "--dose needs both --blocks and --max-rate"),
-    ("--blocks blocks --max-rate 9", "--max-rate needs --dose"),
-    ("--blocks blocks --rate-step 1", "--rate-step needs --dose"),
-    ("--blocks blocks --format order", "--format order needs --dose"),
-    ("--blocks blocks --max-rate 9 --dose 0", "has to be above 0"),
-    ("--blocks blocks --max-rate 9 --dose 1000000.1", "at most 1000000"),
-    ("--blocks blocks --max-rate 9 --dose nan", "--dose"),
-    ("--blocks blocks --dose 2 --max-rate 0", "from 1 to 100000"),
-    ("--blocks blocks --dose 2 --max-rate 9.5", "has to be an integer"),
-    ("--blocks blocks --dose 2 --max-rate 9 --rate-step 100001", "from 1 to 100000"),
-    ("--blocks blocks --min-rate 25", "--min-rate needs --dose"),
-    ("--blocks blocks --min-rate 5 --max-rate 9 --rate-step 1", "--min-rate needs --dose"),
-    ("--blocks blocks --min-rate 25 --format order", "--min-rate needs --dose"),
-    ("--blocks blocks --dose 2 --max-rate 9 --min-rate 0", "--min-rate: has to be from 1 to"),
-    ("--blocks blocks --dose 2 --max-rate 9 --min-rate -5", "--min-rate: has to be from 1 to"),
-    ("--blocks blocks --dose 2 --max-rate 9 --min-rate 100001", "--min-rate: has to be from 1 to"),
-    ("--blocks blocks --dose 2 --max-rate 9 --min-rate 2.5", "--min-rate has to be an integer"),
-    ("--blocks blocks --dose 2 --max-rate 9 --min-rate 10", "--min-rate can't be above --max-rate"),
-  )
-  with_blocks(four_samples, [("West", ell)], () => expect_refused(options, explanation))
 }
 
 // Returns the order's rows, without its heading, and the summary's last line.
@@ -582,12 +379,6 @@ test "a minimum changes no map, and only the product in the summary" with scenar
   })
 }
 
-test "the help lists --min-rate" with scenarios {
-  with_tool(() => {
-    expect run_command("--help").stdout.contains("\n  --min-rate N ")
-  })
-}
-
 // No sample is within the range of another, or of a cell in the hectare, so each weighs a third.
 const thirds = "A,-20,-20,148\nB,250,-20,148\nC,-20,250,149\n"
 const hectare = "0,0 100,0 100,100 0,100"
@@ -637,61 +428,6 @@ test "a shortfall of two thirds at a dose of 3 gets a rate of 2" with scenarios 
         """
     },
   )
-}
-
-test "a second --blocks or --target is refused, and doesn't replace the first" with scenarios {
-  (again, name) = each(("--blocks east", "--blocks"), ("--target=150", "--target"))
-  with_blocks(thirds, [("West", hectare)], () => {
-    write_file("east", "name,x,y\nEast,100,0\nEast,150,0\nEast,150,50\nEast,100,50\n")
-    command = "in --blocks blocks {by_fifties} --target 150 --max-rate 150 --format order"
-    result = run_command("{command} {again}")
-    expect result.exit_code == 2 and result.stdout == "" and result.stderr.contains(name)
-  })
-}
-
-// A value that's accepted for each option. Every pair goes together, except --bounds and --blocks.
-const every_option = """
-  --nutrient value --target 25 --cell 10 --shape spherical --sill 6 --nugget 6 --range 50
-  --minor-range 50 --azimuth 0 --radius 50 --min-neighbors 3 --max-neighbors 16 --format csv
-  --out map --bounds 0,0,20,20
-  --blocks blocks --dose 2 --rate-step 1 --min-rate 1 --max-rate 99
-  """
-
-test "each option in the help is refused the second time, in any two spellings" with scenarios {
-  words = every_option.words().list()
-  with_blocks(four_samples, [("West", ell)], () => {
-    help = run_command("--help").stdout.lines().filter(line => line.starts_with("  -"))
-    expect help.size == words.size / 2 + 1
-    for line in help {
-      names = line.words().filter(word => word.starts_with("-")).map(word => word.trim_suffix(","))
-      name = names.first_where(word => word.starts_with("--")) else panic("each has a long name")
-      if name == "--help" { continue }
-      value = words[(words.find(name) else panic("every_option needs {name}")) + 1]
-      var spellings: List<Text> = ["{name} {value}", "{name}={value}"]
-      if names[0] != name { spellings += ["{names[0]} {value}", "{names[0]}{value}"] }
-
-      left_out: List<Text> = if name == "--bounds" {
-        [name, "--blocks", "--dose", "--rate-step", "--min-rate", "--max-rate"]
-      } else {
-        [name, "--bounds"]
-      }
-
-      others = words.chunks(2).filter(pair => not left_out.has(pair[0])).map(pair => pair.join(" "))
-      for first in spellings {
-        command = "{first} in {others.join(" ")}"
-        expect run_command(command).exit_code == 0
-        write_file("map", "the old map")
-        for second in spellings {
-          expect run_command("{command} {second}") == CommandResult {
-            exit_code: 2,
-            stderr: "krige: {name} was given twice (see --help)\n",
-          }
-
-          expect read_file("map") == "the old map"
-        }
-      }
-    }
-  })
 }
 
 test "a block whose name changes case partway is refused, with both spellings" with scenarios {

@@ -35,10 +35,37 @@ pub const square_csv = """
 
   """
 
+// Two close samples differ, and the smooth shape carries their slope far beyond the readings.
+pub const steep = Vineyard {
+  samples: "A,0,0,200\nB,1,0,180\nC,20,0,190\nD,0,20,190\n",
+  options: "--shape gaussian",
+}
+
 pub const ell = "0,0 20,0 20,10 10,10 10,20 0,20"
 pub const whole = "0,0 30,0 30,20 0,20"
 pub const oblong = Vineyard { samples: "A,0,0,100\nB,30,0,160\nC,0,20,130\nD,30,20,180\n" }
 pub const oblong_with_ell = Vineyard { ..oblong, blocks: [("West", ell)] }
+
+pub const hectare = "0,0 100,0 100,100 0,100"
+
+// No sample is within the range of another, or of a cell in the hectare, so each weighs a third.
+pub const thirds = Vineyard {
+  samples: "A,-20,-20,148\nB,250,-20,148\nC,-20,250,149\n",
+  options: "--nugget 20 --range 25 --radius 300 --dose 30 --rate-step 50 --max-rate 150",
+  blocks: [("West", hectare)],
+}
+
+// The linear shape isn't positive definite on this lattice of 6 by 6. Without the sample at
+// (213, 213) it is, but the cell there has a negative variance.
+pub fn linear_lattice(has_gap: Bool) -> Vineyard {
+  var samples = ""
+  for i in 0..36 {
+    if not (has_gap and i == 21) { samples.add("S{i},{i % 6 * 71},{i / 6 * 71},5\n") }
+  }
+
+  model = "--shape linear --sill 1 --range 100 --radius 999 --max-neighbors 99"
+  Vineyard { samples, options: "{model} --cell 71 --target 9" }
+}
 
 // An order needs blocks and a dose, so it's given a block around all the cells from 0 to 20.
 pub fn Vineyard.in_format(self, format: Format) -> Vineyard {
@@ -61,9 +88,9 @@ fn changed(options: Str, changes: Str) -> Text {
   kept + changes
 }
 
-pub fn Vineyard.command(self, changes: Str = "") -> Text {
+pub fn Vineyard.command(self, changes: Str = "", samples_file: Str = "in") -> Text {
   usual = if @blocks.is_empty() { usual_options } else { "--blocks blocks {usual_options}" }
-  "in {changed(changed(usual, @options), changes)}"
+  "{samples_file} {changed(changed(usual, @options), changes)}"
 }
 
 // Returns each file's name and contents.
