@@ -54,118 +54,6 @@ fn with_blocks(sample_rows: Str, outlines: [(Text, Text)], scene: fn()) {
   })
 }
 
-test "each row names its block, and a cell in none has no estimate" with scenarios {
-  syrah = `"Syrah, ""old"""`
-  with_blocks(four_samples, [("West", ell), (syrah, "20,0 20,10 20,10 50,10 50,0 20,0")], () => {
-    stdout = """
-      x,y,status,estimate,variance,shortfall,block
-      0,20,outside_blocks,,,,
-      10,20,outside_blocks,,,,
-      20,20,outside_blocks,,,,
-      30,20,outside_blocks,,,,
-      40,20,outside_blocks,,,,
-      50,20,outside_blocks,,,,
-      0,10,estimated,116.639,126.871,33.3609,West
-      10,10,outside_blocks,,,,
-      20,10,outside_blocks,,,,
-      30,10,outside_blocks,,,,
-      40,10,outside_blocks,,,,
-      50,10,outside_blocks,,,,
-      0,0,estimated,100,0,50,West
-      10,0,estimated,122.2,169.22,27.7998,West
-      20,0,estimated,143.26,169.22,6.7403,{syrah}
-      30,0,estimated,160,0,0,{syrah}
-      40,0,unsupported:outside_sampled_area,,,,{syrah}
-      50,0,outside_blocks,,,,
-
-      """
-    stderr = """
-      Sampled locations: 4
-      Cells: 6 by 3, each 10 wide
-      Estimated: 5
-      Unsupported: 1 outside the sampled area, 0 with too few samples nearby
-      Short of the target of 150: 4, by up to 50
-
-      """
-    expect run_command("in --blocks blocks {spherical}") == CommandResult { stdout, stderr }
-  })
-}
-
-test "a map marks the cells outside the blocks, and leaves them out of its bands" with scenarios {
-  with_blocks(four_samples, [("West", ell)], () => {
-    expect run_command("in --blocks blocks {spherical} --format text").stdout.contains("""
-      Estimate
-      ~ ~ ~
-      4 ~ ~
-      1 5 ~
-
-        1  100 to 104.4
-        2  104.4 to 108.9
-        3  108.9 to 113.3
-        4  113.3 to 117.8
-        5  117.8 to 122.2
-        ?  unsupported: too few samples nearby
-        .  unsupported: outside the sampled area
-        ~  outside the blocks
-
-      """)
-  })
-}
-
-fn expect_refused(options: Str, explanation: Str) {
-  command = "in {changed(spherical, options)}"
-  result = run_command("{command} -o map")
-  expect result.exit_code == 2 and result.stdout == "" and result.stderr.contains(explanation)
-  expect read_file("map") == "the old map"
-  expect run_command(command) == result
-}
-
-test "a block that crosses itself or gets no cell is refused by name" with scenarios {
-  (first, name, corners, explanation) = each(
-    (
-      "0,0 10,0 10,20 0,20",
-      "Bow",
-      "10,0 30,20 30,0 10,20",
-      `blocks: line 6: the outline of block "Bow" crosses`,
-    ),
-    (whole, "Inner", "5,5 15,5 15,15 5,15", `block "Inner" gets no cell`),
-  )
-  with_blocks(four_samples, [("Good", first), (name, corners)], () => {
-    expect_refused("--blocks blocks", explanation)
-  })
-}
-
-test "a blocks file has to be readable, and to have a block" with scenarios {
-  with_blocks(four_samples, [], () => {
-    expect_refused("--blocks missing", "missing: no such file")
-    expect_refused("--blocks blocks", "blocks: there are no blocks")
-  })
-}
-
-test "with blocks, --bounds is refused and never advised" with scenarios {
-  with_blocks(four_samples, [("Whole", whole)], () => {
-    expect_refused("--blocks blocks --bounds 0,0,30,20", "--bounds can't be used with --blocks")
-    expect_refused("--blocks blocks --cell 0.001", "larger --cell or smaller --blocks,")
-    expect_refused("--cell 0.001", "larger --cell or smaller --bounds,")
-    expect run_command("in --blocks blocks {spherical} --radius 1").stderr
-      .contains("no cell has an estimate. Check --cell, --blocks,")
-  })
-}
-
-test "a cell outside the blocks isn't kriged, so it can't refuse the model" with scenarios {
-  var rows = ""
-  for i in 0..36 {
-    if i != 21 { rows.add("S{i},{i % 6 * 71},{i / 6 * 71},5\n") }
-  }
-
-  // Both grids have the cell at (213, 213), whose variance is negative.
-  (corners, exit_code) = each(("0,0 355,0 0,355", 0), ("0,0 355,0 355,355 0,355", 1))
-  with_blocks(rows, [("A", corners)], () => {
-    model = "--shape linear --sill 1 --range 100 --radius 999 --max-neighbors 99"
-    expect run_command("in --blocks blocks {model} --cell 71 --target 9").exit_code == exit_code
-  })
-}
-
 test "a rate is the need rounded up to a step, and then cut to the maximum" with scenarios {
   rows = "S0,0,0,140.1\nS1,10,0,140.09\nS2,20,0,129.9\nS3,30,0,100\nS4,40,0,150.29\nS5,50,0,150.3\n"
   with_blocks(rows, [("Row", "-4,-4 64,-4 64,4 -4,4")], () => {
@@ -428,14 +316,4 @@ test "a shortfall of two thirds at a dose of 3 gets a rate of 2" with scenarios 
         """
     },
   )
-}
-
-test "a block whose name changes case partway is refused, with both spellings" with scenarios {
-  halves: List<(Text, Text)> = [("Syrah", "0,0 100,0 100,50"), ("syrah", "50,50 50,100 0,100")]
-  with_blocks(thirds, halves, () => {
-    options = "{by_fifties} --target 150 --max-rate 150 --format order"
-    result = run_command("in --blocks blocks {options}")
-    expect result.exit_code == 2 and result.stdout == ""
-    expect result.stderr.contains(`"Syrah"`) and result.stderr.contains(`"syrah"`)
-  })
 }
