@@ -46,13 +46,23 @@ pub const whole = "0,0 30,0 30,20 0,20"
 pub const oblong = Vineyard { samples: "A,0,0,100\nB,30,0,160\nC,0,20,130\nD,30,20,180\n" }
 pub const oblong_with_ell = Vineyard { ..oblong, blocks: [("West", ell)] }
 
-pub const hectare = "0,0 100,0 100,100 0,100"
-
 // No sample is within the range of another, or of a cell in the hectare, so each weighs a third.
 pub const thirds = Vineyard {
   samples: "A,-20,-20,148\nB,250,-20,148\nC,-20,250,149\n",
   options: "--nugget 20 --range 25 --radius 300 --dose 30 --rate-step 50 --max-rate 150",
-  blocks: [("West", hectare)],
+  blocks: [("West", "0,0 100,0 100,100 0,100")],
+}
+
+// With no minimum, the cells on these samples get 4, 24, 25, 0, 26 and the maximum.
+pub const adjoining = Vineyard {
+  samples: "a,0,0,149\nb,100,0,144\nc,200,0,143.75\nd,0,100,150\ne,100,100,143.5\nf,200,100,100\n",
+  options: "--nugget 20 --range 300 --cell 100 --dose 4",
+  blocks: [("West", "0,0 150,0 150,110 0,110"), ("East", "150,0 310,0 310,110 150,110")],
+}
+
+pub const apart = Vineyard {
+  ..adjoining,
+  blocks: [("West", "0,0 60,0 60,110 0,110"), ("East", "140,0 260,0 260,60 140,60")],
 }
 
 // The linear shape isn't positive definite on this lattice of 6 by 6. Without the sample at
