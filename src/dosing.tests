@@ -1,9 +1,7 @@
 import random
-import ./fixtures { isotropic, point, survey_of, written }
-import ./grid { Bounds, Grid }
-import ./model { Model }
-import ./neighbors { Search }
-import ./variogram { Parameters, Variogram }
+import ./fixtures { isotropic, plan_of, point, survey_of, up_to, written }
+import ./survey { Survey }
+import ./variogram { Parameters }
 
 fn prescribe(
   shortfall: F64,
@@ -103,7 +101,7 @@ test "a rate is what exact arithmetic gives from the readings, at any size" (see
     digits = parts.map(part => if part == 0 { rng.below(10_000_000) } else { base + rng.below(4) })
     target = base + rng.between(4, 6)
     readings = List.filled_by(xs.size, i => (point(xs[i], 0), written(digits[i], exponent)))
-    model = Model(survey_of(readings + [(point(999, 0), 1e15)]), Variogram(parameters))
+    survey = survey_of(readings + [(point(999, 0), 1e15)])
 
     // This dose makes the need a whole number, which is often a multiple of the step.
     strength = rng.between(1, 8)
@@ -112,19 +110,23 @@ test "a rate is what exact arithmetic gives from the readings, at any size" (see
     step = rng.choice([1, strength, need, rng.between(1, 50)]) else panic("there are four")
     exact = need.round_up(step)
     dosing = Dosing { dose, step, min_rate: 1, max_rate: exact }
-    expect prescribe_at_origin(model, written(target, exponent), dosing)
+    expect prescribe_at_origin(survey, parameters, written(target, exponent), dosing)
       == Prescription { rate: exact, is_capped: false }
 
     // A shortfall that's larger by more than rounding could explain is met in full.
     largest = written(digits.max() else panic("there are samples"), exponent)
     higher = written(target, exponent) + 2e-10 * largest + 2e-9 * F64(need) / dose
-    expect prescribe_at_origin(model, higher, Dosing { ..dosing, max_rate: 100_000 })
+    expect prescribe_at_origin(survey, parameters, higher, Dosing { ..dosing, max_rate: 100_000 })
       == Prescription { rate: (need + 1).round_up(step), is_capped: false }
   }
 }
 
-fn prescribe_at_origin(model: Model, target: F64, dosing: Dosing) -> Prescription? {
-  grid = Grid.covering(Bounds.around([point(0, 0)]), 1)
-  plan = Plan(model, Search { radius: 99, fewest: 1, most: 99 }, grid, target)
+fn prescribe_at_origin(
+  survey: Survey,
+  parameters: Parameters,
+  target: F64,
+  dosing: Dosing,
+) -> Prescription? {
+  plan = plan_of(survey, parameters, target: target, cell_size: 1, bounds: up_to(0, 0))
   dosing.for_cell(plan, plan.cells[0])
 }

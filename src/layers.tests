@@ -1,16 +1,14 @@
 import random
-import ./fixtures { isotropic, point, survey_of }
+import ./fixtures { isotropic, plan_of, point, survey_of, up_to }
 import ./geometry { Point }
-import ./grid { Bounds, Grid }
-import ./model { Model }
 import ./neighbors { Search }
-import ./variogram { Parameters, Shape, Variogram }
+import ./variogram { Parameters, Shape }
 
 // The cells are centered on (0, 10), (10, 10), (0, 0) and (10, 0), and each uses every sample.
 fn four_cells(readings: [(Point, F64)], shape: Shape = :spherical) -> Plan {
-  model = Model(survey_of(readings), Variogram(Parameters { ..isotropic(shape), nugget: 1.0 }))
-  grid = Grid.covering(Bounds.around([point(0, 0), point(10, 10)]), 10)
-  Plan(model, Search { radius: 999, fewest: 1, most: 99 }, grid, 25.0)
+  parameters = Parameters { ..isotropic(shape), nugget: 1.0 }
+  search = Search { radius: 999, fewest: 1, most: 99 }
+  plan_of(survey_of(readings), parameters, search, bounds: up_to(10, 10))
 }
 
 test "cells that mirror each other have one shade, in every map" (seed: u32, shape: Shape) {

@@ -1,17 +1,12 @@
-import ./fixtures { isotropic, point, survey_of }
+import ./fixtures { plan_of, point, survey_of }
 import ./geometry { Distance, Length }
-import ./grid { Bounds }
 import ./model { Refusal }
 import ./survey { Survey }
-import ./variogram { Parameters, Variogram }
-
-fn plan_of(survey: Survey, search: Search) -> Plan {
-  grid = Grid.covering(Bounds.around(survey.samples.map(sample => sample.at)), 10)
-  Plan(Model(survey, Variogram(isotropic(:spherical))), search, grid, 20.0)
-}
+import ./variogram { Parameters }
 
 // Draws a short cell as -, one that has enough as +, too few neighbors as ?, and outside as a dot.
-fn sketch(plan: Plan) -> Text {
+fn sketch(survey: Survey, search: Search) -> Text {
+  plan = plan_of(survey, search: search, target: 20.0)
   var text = ""
   for index, cell in plan.cells {
     if index > 0 and index % plan.grid.columns == 0 { text.add("/") }
@@ -31,19 +26,19 @@ fn triangle() -> Survey {
 }
 
 test "cells outside the samples get no estimate, however many are nearby" {
-  expect sketch(plan_of(triangle(), Search { radius: 100, fewest: 3, most: 9 }))
+  expect sketch(triangle(), Search { radius: 100, fewest: 3, most: 9 })
     == "-..../--.../--+../-+++./+++++"
 }
 
 test "cells with too few samples nearby get no estimate, even on a sample" {
-  expect sketch(plan_of(triangle(), Search { radius: 30, fewest: 2, most: 9 }))
+  expect sketch(triangle(), Search { radius: 30, fewest: 2, most: 9 })
     == "?..../-?.../--+../-?+?./?+++?"
 }
 
 test "a repeated sample isn't a second neighbor" {
   survey = survey_of([(point(0, 0), 5.0), (point(0, 0), 5.0)])
-  expect sketch(plan_of(survey, Search { radius: 30, fewest: 2, most: 9 })) == "?"
-  expect sketch(plan_of(survey, Search { radius: 30, fewest: 1, most: 9 })) == "-"
+  expect sketch(survey, Search { radius: 30, fewest: 2, most: 9 }) == "?"
+  expect sketch(survey, Search { radius: 30, fewest: 1, most: 9 }) == "-"
 }
 
 type Step = Int where 0 <= it <= 8
@@ -58,7 +53,8 @@ test "neither the order of the samples nor the origin changes the plan" (
   moved =
     readings.reversed().map(((at, reading)) => (Point { x: at.x + step, y: at.y - step }, reading))
   search = Search { radius: 25, fewest: 2, most: 4 }
-  expect plan_of(survey_of(moved), search).cells == plan_of(survey_of(readings), search).cells
+  expect plan_of(survey_of(moved), search: search).cells
+    == plan_of(survey_of(readings), search: search).cells
 }
 
 test "a shape that's valid in a plane gives a plan or a refusal, with any numbers" (
@@ -72,9 +68,12 @@ test "a shape that's valid in a plane gives a plan or a refusal, with any number
   readings =
     Map.of(places, ((x, y, reading)) => (Point { x: step * 2 * x, y: step * 2 * y }, reading))
   survey = survey_of(readings.map((at, reading) => (at, F64(reading))))
-  model = Model(survey, Variogram(parameters)) catch Refusal { .. } { return }
-  grid = Grid.covering(Bounds.around(readings.keys()), step)
-  for cell in Plan(model, Search { radius, fewest: 1, most: 16 }, grid, 1.0).cells {
+  search = Search { radius, fewest: 1, most: 16 }
+  plan = plan_of(survey, parameters, search, target: 1.0, cell_size: step) catch Refusal { .. } {
+    return
+  }
+
+  for cell in plan.cells {
     // Using the nearest sample alone would do no worse than twice the sill.
     if cell is :estimated(prediction) { expect prediction.variance <= 2.000001 * parameters.sill }
   }

@@ -1,18 +1,15 @@
 import math { pi }
 import ./blocks
-import ./fixtures { isotropic, lattice, point }
-import ./grid { Bounds }
-import ./model { Model }
+import ./fixtures { isotropic, lattice, plan_of, up_to }
 import ./neighbors { Search }
 import ./samples { Sample, parse }
 import ./survey { Survey }
-import ./variogram { Parameters, Variogram }
+import ./variogram { Parameters }
 
 fn picture(first_name: Str, east: Int) -> Text {
   survey = Survey(parse("name,x,y,value\n{first_name},0,0,10\nB,30,0,30\nC,0,10,20\n", "value"))
-  model = Model(survey, Variogram(Parameters { ..isotropic(:spherical), nugget: 10.0 }))
-  grid = Grid.covering(Bounds.around([point(0, 0), point(east, 10)]), 10)
-  draw(Plan(model, Search { radius: 99, fewest: 1, most: 9 }, grid, 25.0))
+  parameters = Parameters { ..isotropic(:spherical), nugget: 10.0 }
+  draw(plan_of(survey, parameters, bounds: up_to(east, 10)))
 }
 
 test "each cell is drawn in its place, in its shade" {
@@ -41,10 +38,7 @@ test "a sample's name can't add markup" {
 // The block is a U, on a grid of 4 by 4 cells that are each 130 pixels wide.
 fn picture_of_block(name: Str) -> Text {
   rows = "0,0 30,0 30,30 20,30 20,10 10,10 10,30 0,30".words().map(corner => "{name},{corner}")
-  grid = Grid.covering(Bounds.around([point(0, 0), point(30, 30)]), 10)
-  layout = Layout(grid, blocks.parse("name,x,y\n{rows.join("\n")}"))
-  model = Model(lattice(2, 30), Variogram(isotropic(:spherical)))
-  draw(Plan(model, Search { radius: 99, fewest: 1, most: 9 }, grid, 25.0, layout))
+  draw(plan_of(lattice(2, 30), blocks: blocks.parse("name,x,y\n{rows.join("\n")}")))
 }
 
 test "each panel has the outline, and its name on the block and not in its bay" {
@@ -81,11 +75,10 @@ test "the dots on two parcels 3 km apart just fit a twentieth of the estimated g
     azimuth: 60.0,
   }
 
-  model = Model(Survey(west + east), Variogram(parameters))
-  grid = Grid.covering(Bounds.around((west + east).map(sample => sample.at)), 2)
-  plan = Plan(model, Search { radius: 60, fewest: 3, most: 16 }, grid, 150.0)
+  search = Search { radius: 60, fewest: 3, most: 16 }
+  plan = plan_of(Survey(west + east), parameters, search, target: 150.0, cell_size: 2)
   ground =
-    F64(plan.cells.count(cell => cell is :estimated(_))) * (520.0 / F64(grid.columns)).powi(2)
+    F64(plan.cells.count(cell => cell is :estimated(_))) * (520.0 / F64(plan.grid.columns)).powi(2)
 
   svg = draw(plan)
   dots = svg.lines().filter(line => line.contains("<title>"))
