@@ -1,7 +1,7 @@
 // What --blocks does to a map, and which blocks are refused.
 import server/scenarios { CommandResult }
 import ./vineyards {
-  Outlines, Vineyard, ell, linear_lattice, oblong, oblong_with_ell, thirds, whole,
+  Outlines, Vineyard, ell, linear_lattice, oblong, oblong_with_ell, thirds, two_varieties, whole,
 }
 
 test "each row names its block, and a cell in none has no estimate" with scenarios {
@@ -73,6 +73,16 @@ test "with blocks, --bounds is refused and never advised" with scenarios {
   _ = oblong.expect_refused("--cell 0.001", "larger --cell or smaller --bounds,")
   expect vineyard.run("--radius 1").stderr
     .contains("no cell has an estimate. Check --cell, --blocks,")
+}
+
+test "a grid that's too large is measured by the blocks, and not by the samples" with scenarios {
+  _ = two_varieties.expect_refused(
+    "--cell 0.01",
+    """
+      the grid would be 8,001 by 4,001 cells, and the most is 25,000,000 in all.
+      Use a larger --cell or smaller --blocks
+      """,
+  )
 }
 
 test "a blocks file has to be readable, and to have a block" with scenarios {

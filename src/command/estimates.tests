@@ -102,3 +102,30 @@ test "a cell that's exactly at the target isn't short of it" with scenarios {
   expect result.stdout.ends_with("\n25,25,estimated,0.8,49.0172,0\n")
   expect result.stderr.ends_with("Short of the target of 0.8: 0\n")
 }
+
+test "a sample that's given twice counts once, in the summary and as a neighbor" with scenarios {
+  samples =
+    "A,0,0,120\nB,30,0,170\nC,0,30,140\nD,25,25,131\nE,80,0,160\nE again,80,0,160\nF,80,10,155\n"
+  model = "--shape exponential --sill 400 --nugget 40 --range 90"
+  result = Vineyard { samples }.run("{model} --cell 20 --radius 35")
+  expect result.stderr.starts_with("Sampled locations: 6\n")
+  expect result.exit_code == 0 and result.stdout == """
+    x,y,status,estimate,variance,shortfall
+    0,40,unsupported:outside_sampled_area,,,
+    20,40,unsupported:outside_sampled_area,,,
+    40,40,unsupported:outside_sampled_area,,,
+    60,40,unsupported:outside_sampled_area,,,
+    80,40,unsupported:outside_sampled_area,,,
+    0,20,estimated,132.64,204.253,17.36
+    20,20,estimated,137.216,174.645,12.7843
+    40,20,unsupported:too_few_neighbors,,,
+    60,20,unsupported:outside_sampled_area,,,
+    80,20,unsupported:outside_sampled_area,,,
+    0,0,estimated,120,0,30
+    20,0,estimated,149.093,204.253,0.907473
+    40,0,unsupported:too_few_neighbors,,,
+    60,0,estimated,162.281,293.805,0
+    80,0,unsupported:too_few_neighbors,,,
+
+    """
+}

@@ -68,3 +68,32 @@ test "a legend tells apart the bands of large readings that vary little" with sc
   expect Vineyard { ..triangle, samples }.run("--format text").stdout
     .contains("  1  12000 to 12004\n  2  12004 to 12008\n  3  12008 to 12012\n")
 }
+
+const two_blocks_text: [u8] = embed "expected/two-blocks.txt"
+const two_blocks_svg: [u8] = embed "expected/two-blocks.svg"
+const two_parcels_svg: [u8] = embed "expected/two-parcels.svg"
+
+// Its cells have every shade that isn't a band.
+fn two_blocks(west_name: Str) -> Vineyard {
+  Vineyard {
+    samples: "A,0,0,112\nB,20,0,171\nC,0,20,139\nD,21,19,163\nE,60,0,128\n",
+    options: "--nugget 20 --radius 28",
+    blocks: [(west_name, "0,0 25,0 25,25 0,25"), ("East", "35,0 55,0 55,15 35,15")],
+  }
+}
+
+test "draws every kind of cell in a terminal" with scenarios {
+  result = two_blocks("West").run("--format text")
+  expect result.exit_code == 0 and result.stdout == two_blocks_text.utf8()
+}
+
+test "draws cells, dots, outlines and legends as SVG" with scenarios {
+  result = two_blocks("West & <old>").run("--format svg")
+  expect result.exit_code == 0 and result.stdout == two_blocks_svg.utf8()
+}
+
+test "a wide, flat picture has smaller dots, and room for its legends" with scenarios {
+  samples = "A,0,0,112\nB,20,0,171\nC,0,20,139\nD,900,0,163\nE,920,0,128\nF,920,20,147\n"
+  result = Vineyard { samples }.run("--nugget 20 --range 30 --format svg")
+  expect result.exit_code == 0 and result.stdout == two_parcels_svg.utf8()
+}

@@ -1,7 +1,9 @@
 // The order for each block, and the total product.
 import server/scenarios
 import ../options { Format }
-import ./vineyards { Outlines, Vineyard, adjoining, apart, ell, oblong, steep, thirds }
+import ./vineyards {
+  Outlines, Vineyard, adjoining, apart, ell, oblong, steep, thirds, two_varieties,
+}
 
 // Returns the order's rows, without its heading, and the summary's last line.
 fn order_for(vineyard: Vineyard, changes: Str) -> (Text, Text) {
@@ -75,6 +77,14 @@ test "the order adds up the raised rates" with scenarios {
   )
   expect order_for(adjoining, "--min-rate 25 {options}")
     == (rows, "Product: {kilograms} kg, leaving out 2 ha that's unsupported")
+}
+
+test "a raise that goes over the maximum caps every short cell, in each block" with scenarios {
+  expect order_for(two_varieties, "--dose 2 --rate-step 10 --min-rate 25 --max-rate 28")
+    == (
+      "Syrah,0.12,0.03,0.09,0.09,3\nGrenache,0.2,0.07,0.03,0.03,1\n",
+      "Product: 4 kg, leaving out 0.1 ha that's unsupported",
+    )
 }
 
 test "kilograms at raised rates are rounded up once for each block" with scenarios {

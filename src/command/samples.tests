@@ -40,3 +40,15 @@ test "a model is refused for the samples or for a cell, and nothing is printed" 
     each((false, "isn't positive definite"), (true, "negative variance at (213, 213)"))
   _ = linear_lattice(has_gap).expect_refused("", explanation, exit_code: 1)
 }
+
+test "a disagreement is found however its location is spelled" with scenarios {
+  samples = "A,0,0,120\nB,20,0,170\nC,0,20,140\nB again,20.0,0,171\nC again,0,20,140\n"
+  explanation = "at (20, 0): B (line 3) reads 170, B again (line 5) reads 171\nCorrect"
+  _ = Vineyard { samples }.expect_refused("--nugget 20", explanation, exit_code: 1)
+}
+
+test "a refused model names the two samples that are too alike" with scenarios {
+  samples = "A,0,0,120\nB,50,0,170\nC,0,50,140\nTwin,50,0.001,165\n"
+  explanation = "The trouble starts at Twin (line 5), whose closest earlier sample is B (line 3)."
+  _ = Vineyard { samples }.expect_refused("--shape gaussian --range 100", explanation, exit_code: 1)
+}

@@ -65,6 +65,12 @@ pub const apart = Vineyard {
   blocks: [("West", "0,0 60,0 60,110 0,110"), ("East", "140,0 260,0 260,60 140,60")],
 }
 
+pub const two_varieties = Vineyard {
+  samples: "A,0,0,146\nB,60,0,158\nC,0,40,143\nD,60,40,149\n",
+  options: "--nugget 20",
+  blocks: [("Syrah", "0,0 30,0 30,40 0,40"), ("Grenache", "30,0 80,0 80,40 30,40")],
+}
+
 // The linear shape isn't positive definite on this lattice of 6 by 6. Without the sample at
 // (213, 213) it is, but the cell there has a negative variance.
 pub fn linear_lattice(has_gap: Bool) -> Vineyard {
