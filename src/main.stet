@@ -1,20 +1,21 @@
 // krige SAMPLES OPTIONS
 //
 // Reads soil samples and any blocks, plans the whole map, and only then writes it. No other module
-// touches a file.
+// writes to a file.
 import cli
 import io
-import ./blocks { BadBlocks, Block }
+import ./blocks { Block }
 import ./csv_output
-import ./first_row
 import ./grid { Bounds, Grid, TooManyCells }
+import ./inputs { Inputs }
 import ./kriging { NegativeVariance }
 import ./layout { EmptyBlock, Layout }
 import ./model { Model, Refusal }
 import ./options { Format, Options }
 import ./order { Order }
+import ./overwrite { Overwrite }
 import ./plan { Plan }
-import ./samples { BadFile, Sample }
+import ./samples { Sample }
 import ./summary
 import ./survey { Disagreement, Survey }
 import ./svg_output
@@ -24,12 +25,6 @@ import ./variogram { Variogram }
 const exit_refused: u8 = 1
 const exit_bad_input: u8 = 2
 const exit_output_lost: u8 = 3
-
-table Overwrite | message: Str {
-  samples       | "--out would overwrite the samples"
-  blocks        | "--out would overwrite the blocks"
-  other_samples | "--out would overwrite the samples in that file, which is headed name, x and y"
-}
 
 // `outlined` is empty without --blocks.
 fn make_plan(options: Options, given: [Sample], outlined: [Block]) -> Plan {
@@ -84,39 +79,6 @@ fn default_bounds(sampled: [Sample], outlined: [Block]) -> Bounds {
   Bounds.around(outlined.flat_map(block => block.outline.corners))
 }
 
-// Returns the text of the samples, and of any blocks.
-fn read_inputs(samples_path: Path, blocks_path: Path?, output: Path?) -> (Text, Text?) {
-  samples_text = read_input(samples_path, output, :samples)
-  var blocks_text: Text? = none
-  if blocks_path is some(path) { blocks_text = read_input(path, output, :blocks) }
-
-  // Blocks have the same headings as samples.
-  if output is some(path) and looks_like_samples(path) { fail Overwrite.other_samples }
-  (samples_text, blocks_text)
-}
-
-fn read_input(input: Path, output: Path?, overwrite: Overwrite) -> Text {
-  if output is some(path) and io.is_same_file(input, path) { fail overwrite }
-  text = io.read_text(input)
-
-  // A pipe doesn't say which file it came from.
-  if output is some(path) and file_holds(path, text) { fail overwrite }
-  text
-}
-
-// Looks before it reads, since the path may be a terminal, a pipe or a very large map.
-fn file_holds(path: Path, text: Str) -> Bool {
-  stat = io.stat(path) else return false
-  stat.kind == :file and stat.size == text.size and io.read(path) == text.bytes
-}
-
-// Only reads a regular file, and only as far as its headings.
-fn looks_like_samples(path: Path) -> Bool {
-  if io.stat(path)?.kind != :file { return false }
-  var file = io.reader(path)
-  samples.are_sample_headings(first_row.find(() => file.read_line()))
-}
-
 fn write<E>(planned: Plan, ordered: Order?, format: Format, add: fn([u8]) fails E) {
   match format {
     :csv => csv_output.write(planned, ordered?.dosing, add)
@@ -151,9 +113,9 @@ fn main() -> u8 {
     }
   }
 
-  // And not to look like samples, however those came in.
+  // And not to look like samples or blocks, however those came in.
   claim before io.save_or_print(out, _) {
-    if out is some(path) { looks_like_samples(path) returned false }
+    if out is some(path) { overwrite.looks_like_input(path) returned false }
   }
 
   claim never uses files except [files.read, io.save_or_print]
@@ -162,28 +124,26 @@ fn main() -> u8 {
     return cli.report(error)
   }
 
-  (samples_text, blocks_text) = read_inputs(
-    options.samples.path(),
-    options.blocks?.path(),
-    options.out?.path(),
-  ) catch failure {
+  inputs = Inputs.read(options) catch failure {
     return match failure {
       io.Error(error) => stop(exit_bad_input, error.unquoted())
       Overwrite(problem) => stop(exit_bad_input, problem.message)
     }
   }
 
-  planned = {
-    given = samples.parse(samples_text, options.nutrient)
-    outlined: List<Block> = if blocks_text is some(text) { blocks.parse(text) } else { [] }
-    make_plan(options, given, outlined)
-  } catch failure {
+  given = samples.parse(inputs.samples.text, options.nutrient) catch problem {
+    return stop(exit_bad_input, "{inputs.samples.name}: {problem.message()}")
+  }
+
+  var outlined = List<Block>()
+  if inputs.blocks is some(file) {
+    outlined = blocks.parse(file.text) catch problem {
+      return stop(exit_bad_input, "{file.name}: {problem.message()}")
+    }
+  }
+
+  planned = make_plan(options, given, outlined) catch failure {
     return match failure {
-      BadFile(problem) => stop(exit_bad_input, "{options.samples.text()}: {problem.message()}")
-      BadBlocks(problem) => {
-        file = options.blocks else panic("the blocks came from that file")
-        stop(exit_bad_input, "{file.text()}: {problem.message()}")
-      }
       EmptyBlock(problem) => stop(exit_bad_input, problem.message())
       TooManyCells(problem) => {
         region = if options.blocks is none { "--bounds" } else { "--blocks" }
