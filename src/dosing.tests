@@ -127,6 +127,6 @@ fn prescribe_at_origin(
   target: F64,
   dosing: Dosing,
 ) -> Prescription? {
-  plan = plan_of(survey, parameters, target: target, cell_size: 1, bounds: up_to(0, 0))
+  plan = plan_of(survey, parameters, target: target, cell_size: 1, region: up_to(0, 0))
   dosing.for_cell(plan, plan.cells[0])
 }

@@ -1,11 +1,10 @@
 // Values that the tests of several modules start from.
-import ./blocks { Block }
 import ./geometry { Distance, Length, Point }
 import ./grid { Bounds, Grid }
-import ./layout { Layout }
 import ./model { Model }
 import ./neighbors { Search }
 import ./plan { Plan }
+import ./region { Region }
 import ./samples { Sample }
 import ./survey { Survey }
 import ./variogram { Parameters, Shape, Variogram }
@@ -31,22 +30,21 @@ pub fn lattice(side: Int, spacing: Int) -> Survey {
 }
 
 // The rectangle from the origin to (east, north).
-pub fn up_to(east: Int, north: Int) -> Bounds { Bounds.around([point(0, 0), point(east, north)]) }
+pub fn up_to(east: Int, north: Int) -> Region {
+  :rectangle(Bounds.around([point(0, 0), point(east, north)]))
+}
 
-// By default, the grid is around the samples, and a cell uses every one within 99 of it.
+// By default, a cell uses every sample within 99 of it.
 pub fn plan_of(
   survey: Survey,
   parameters: Parameters = isotropic(:spherical),
   search: Search = Search { radius: 99, fewest: 1, most: 99 },
   target: F64 = 25.0,
   cell_size: Distance = 10,
-  bounds: Bounds? = none,
-  blocks: List<Block>? = none,
+  region: Region = :around_samples,
 ) -> Plan {
-  grid =
-    Grid.covering(bounds else Bounds.around(survey.samples.map(sample => sample.at)), cell_size)
-  layout = blocks.map(outlined => Layout(grid, outlined))
-  Plan(Model(survey, Variogram(parameters)), search, grid, target, layout)
+  grid = Grid.covering(region.bounds(survey.samples), cell_size)
+  Plan(Model(survey, Variogram(parameters)), search, grid, target, region.layout(grid))
 }
 
 // Reads a number as it would be read from the file or from --target.

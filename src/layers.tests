@@ -8,7 +8,7 @@ import ./variogram { Parameters, Shape }
 fn four_cells(readings: [(Point, F64)], shape: Shape = :spherical) -> Plan {
   parameters = Parameters { ..isotropic(shape), nugget: 1.0 }
   search = Search { radius: 999, fewest: 1, most: 99 }
-  plan_of(survey_of(readings), parameters, search, bounds: up_to(10, 10))
+  plan_of(survey_of(readings), parameters, search, region: up_to(10, 10))
 }
 
 test "cells that mirror each other have one shade, in every map" (seed: u32, shape: Shape) {

@@ -4,17 +4,18 @@
 // writes to a file.
 import cli
 import io
-import ./blocks { Block }
+import ./blocks
 import ./csv_output
-import ./grid { Bounds, Grid, TooManyCells }
+import ./grid { Grid, TooManyCells }
 import ./inputs { Inputs }
 import ./kriging { NegativeVariance }
-import ./layout { EmptyBlock, Layout }
+import ./layout { EmptyBlock }
 import ./model { Model, Refusal }
 import ./options { Format, Options }
 import ./order { Order }
 import ./overwrite { Overwrite }
 import ./plan { Plan }
+import ./region { Region }
 import ./samples { Sample }
 import ./summary
 import ./survey { Disagreement, Survey }
@@ -26,8 +27,7 @@ const exit_refused: u8 = 1
 const exit_bad_input: u8 = 2
 const exit_output_lost: u8 = 3
 
-// `outlined` is empty without --blocks.
-fn make_plan(options: Options, given: [Sample], outlined: [Block]) -> Plan {
+fn make_plan(options: Options, given: [Sample], region: Region) -> Plan {
   // The plan is the one for these samples and the user's options, and both checks passed.
   claim before Plan.new(model, search, _, _, _) {
     last Survey.new(checked) returned survey
@@ -42,16 +42,20 @@ fn make_plan(options: Options, given: [Sample], outlined: [Block]) -> Plan {
   claim if succeeds {
     identical(result.target, options.target)
       and result.grid.cell_size == options.cell
-      and result.grid.fits(options.bounds else default_bounds(result.samples, outlined))
+      and result.grid.fits(region.bounds(result.samples))
   }
 
   claim if succeeds {
-    if result.layout is some(laid) { identical(laid.blocks, outlined) } else { outlined.is_empty() }
+    if region is :blocks(outlined) {
+      result.layout is some(laid) and identical(laid.blocks, outlined)
+    } else {
+      result.layout is none
+    }
   }
 
   survey = Survey(given)
-  cells = Grid.covering(options.bounds else default_bounds(survey.samples, outlined), options.cell)
-  owners: Layout? = if outlined.is_empty() { none } else { Layout(cells, outlined) }
+  cells = Grid.covering(region.bounds(survey.samples), options.cell)
+  owners = region.layout(cells)
   Plan(
     Model(survey, Variogram(options.parameters())),
     options.search(),
@@ -59,24 +63,6 @@ fn make_plan(options: Options, given: [Sample], outlined: [Block]) -> Plan {
     options.target,
     owners,
   )
-}
-
-fn default_bounds(sampled: [Sample], outlined: [Block]) -> Bounds {
-  claim if outlined.is_empty() {
-    result == Bounds.around(sampled.map(sample => sample.at))
-  } else {
-    result == Bounds.around(outlined.flat_map(block => block.outline.corners))
-  }
-
-  // No block is cut short.
-  claim every block in outlined {
-    every corner in block.outline.corners {
-      result.west <= corner.x <= result.east and result.south <= corner.y <= result.north
-    }
-  }
-
-  if outlined.is_empty() { return Bounds.around(sampled.map(sample => sample.at)) }
-  Bounds.around(outlined.flat_map(block => block.outline.corners))
 }
 
 fn write<E>(planned: Plan, ordered: Order?, format: Format, add: fn([u8]) fails E) {
@@ -97,6 +83,15 @@ fn main() -> u8 {
   // Nothing is written unless the samples and the model were accepted, for every cell.
   claim before io.save_or_print(_, _) { make_plan returned _ }
   claim before write(written, _, _, _) { last make_plan returned made and identical(made, written) }
+
+  // The ground that's planned is what the options ask for.
+  claim before make_plan(options, _, region) {
+    match region {
+      :around_samples => options.bounds is none and options.blocks is none
+      :rectangle(bounds) => options.bounds == bounds
+      :blocks(_) => options.bounds is none and options.blocks is not none
+    }
+  }
 
   // Any order that's written is the one for that plan.
   claim before write(written, given, _, _) {
@@ -135,20 +130,22 @@ fn main() -> u8 {
     return stop(exit_bad_input, "{inputs.samples.name}: {problem.message()}")
   }
 
-  var outlined = List<Block>()
-  if inputs.blocks is some(file) {
+  region: Region = if inputs.blocks is some(file) {
     outlined = blocks.parse(file.text) catch problem {
       return stop(exit_bad_input, "{file.name}: {problem.message()}")
     }
+
+    :blocks(outlined)
+  } else if options.bounds is some(bounds) {
+    :rectangle(bounds)
+  } else {
+    :around_samples
   }
 
-  planned = make_plan(options, given, outlined) catch failure {
+  planned = make_plan(options, given, region) catch failure {
     return match failure {
       EmptyBlock(problem) => stop(exit_bad_input, problem.message())
-      TooManyCells(problem) => {
-        region = if options.blocks is none { "--bounds" } else { "--blocks" }
-        stop(exit_bad_input, problem.message(region))
-      }
+      TooManyCells(problem) => stop(exit_bad_input, problem.message(region.option()))
       Disagreement(problem) => stop(exit_refused, problem.message())
       Refusal(problem) => stop(exit_refused, problem.message())
       NegativeVariance(problem) => stop(exit_refused, problem.message())
@@ -163,6 +160,6 @@ fn main() -> u8 {
     return stop(exit_output_lost, "the map wasn't written: {error.unquoted()}")
   }
 
-  io.print_error(summary.describe(planned, ordered).join("\n"))
+  io.print_error(summary.describe(planned, region, ordered).join("\n"))
   0
 }

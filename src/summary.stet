@@ -4,8 +4,9 @@ import ./numbers { format_amount }
 import ./order { Order }
 import ./plan { Plan }
 import ./readings { Readings }
+import ./region { Region }
 
-pub fn describe(plan: Plan, order: Order?) -> List<Text> {
+pub fn describe(plan: Plan, region: Region, order: Order?) -> List<Text> {
   // Wild estimates always bring the warning, right after the line on the target.
   claim if count_wild(plan) > 0 { result.get(5) == wild_warning(plan, count_wild(plan)) }
 
@@ -40,9 +41,8 @@ pub fn describe(plan: Plan, order: Order?) -> List<Text> {
   ]
 
   if estimated == 0 {
-    region = if plan.layout is none { "--bounds" } else { "--blocks" }
     lines.push(
-      "Warning: no cell has an estimate. Check --cell, {region}, --radius and --min-neighbors."
+      "Warning: no cell has an estimate. Check --cell, {region.option()}, --radius and --min-neighbors."
     )
   } else {
     extent = if short > 0 { ", by up to {format_amount(largest_shortfall, 4)}" } else { "" }

@@ -9,7 +9,7 @@ import ./variogram { Parameters }
 fn picture(first_name: Str, east: Int) -> Text {
   survey = Survey(parse("name,x,y,value\n{first_name},0,0,10\nB,30,0,30\nC,0,10,20\n", "value"))
   parameters = Parameters { ..isotropic(:spherical), nugget: 10.0 }
-  draw(plan_of(survey, parameters, bounds: up_to(east, 10)))
+  draw(plan_of(survey, parameters, region: up_to(east, 10)))
 }
 
 test "each cell is drawn in its place, in its shade" {
@@ -38,7 +38,7 @@ test "a sample's name can't add markup" {
 // The block is a U, on a grid of 4 by 4 cells that are each 130 pixels wide.
 fn picture_of_block(name: Str) -> Text {
   rows = "0,0 30,0 30,30 20,30 20,10 10,10 10,30 0,30".words().map(corner => "{name},{corner}")
-  draw(plan_of(lattice(2, 30), blocks: blocks.parse("name,x,y\n{rows.join("\n")}")))
+  draw(plan_of(lattice(2, 30), region: :blocks(blocks.parse("name,x,y\n{rows.join("\n")}"))))
 }
 
 test "each panel has the outline, and its name on the block and not in its bay" {
