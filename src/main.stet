@@ -65,12 +65,17 @@ fn make_plan(options: Options, given: [Sample], region: Region) -> Plan {
   )
 }
 
+fn make_order(options: Options, planned: Plan) -> Order? {
+  Order(planned, try planned.layout, try options.dosing())
+}
+
+// That `never` is proved, by main's claim that there's an order whenever the format needs one.
 fn write<E>(planned: Plan, ordered: Order?, format: Format, add: fn([u8]) fails E) {
   match format {
     :csv => csv_output.write(planned, ordered?.dosing, add)
     :text => text_output.write(planned, add)
     :svg => add(svg_output.draw(planned))
-    :order => csv_output.write_order(ordered else panic("it's refused without --dose"), add)
+    :order => csv_output.write_order(ordered else never, add)
   }
 }
 
@@ -93,10 +98,19 @@ fn main() -> u8 {
     }
   }
 
+  // There's an order just when there's a dose, and so whenever the format needs one.
+  claim before write(_, given, format, _) {
+    last make_plan(asked, _, _) returned _
+      and (given is none) == (asked.dose is none)
+      and if format == :order { given is not none }
+  }
+
   // Any order that's written is the one for that plan.
   claim before write(written, given, _, _) {
     if given is some(sent) {
-      last Order.new(from, _) returned made and identical(from, written) and identical(made, sent)
+      last Order.new(from, _, _) returned made
+        and identical(from, written)
+        and identical(made, sent)
     }
   }
 
@@ -152,7 +166,7 @@ fn main() -> u8 {
     }
   }
 
-  ordered = options.dosing().map(dosing => Order(planned, dosing))
+  ordered = make_order(options, planned)
   io.save_or_print(
     options.out?.path(),
     add => write(planned, ordered, options.format, add),

@@ -81,7 +81,10 @@ pub fn Options.dosing(self) -> Dosing? {
     made.min_rate == (@min_rate else 1) and made.max_rate == @max_rate
   }
 
-  dose = try @dose
-  max_rate = @max_rate else panic("--dose is refused without it")
-  Dosing { dose, step: @rate_step else 1, min_rate: @min_rate else 1, max_rate }
+  Dosing {
+    dose: try @dose,
+    step: @rate_step else 1,
+    min_rate: @min_rate else 1,
+    max_rate: try @max_rate,
+  }
 }

@@ -1,6 +1,7 @@
 // Adds up the cells' rates into an order for each block.
 import ./dosing { Dosing }
 import ./geometry { Distance }
+import ./layout { Layout }
 import ./plan { Cell, Plan }
 
 // Lengths are counted in millionths of a metre, and a hectare is 100 metres square.
@@ -23,22 +24,37 @@ pub type Order {
   pub readonly cell_size: Distance,
 }
 
-pub fn Order.new(plan: Plan, dosing: Dosing) -> Order {
+pub fn Order.new(plan: Plan, layout: Layout, dosing: Dosing) -> Order {
+  proved require plan.layout is some(laid) and identical(laid, layout)
   claim identical(result.dosing, dosing) and result.cell_size == plan.grid.cell_size
 
   // Each block is ordered for by its own cells' rates.
   claim every number, tally in result.tallies {
-    tally.rates == range_list(0, plan.cells.size)
-      .sum(index => if is_in_block(plan, index, number) { rate_at(plan, dosing, index) } else { 0 })
+    tally.rates
+      == range_list(0, plan.cells.size).sum(index => if is_in_block(layout, index, number) {
+        rate_at(plan, dosing, index)
+      } else {
+        0
+      })
   }
 
   // Between them, the blocks count no cell's rate twice, and leave none out.
   claim result.tallies.sum(tally => tally.rates)
     == range_list(0, plan.cells.size).sum(index => rate_at(plan, dosing, index))
 
-  layout = plan.layout else panic("--dose is refused without --blocks")
   var tallies = List.filled(layout.blocks.size, Tally {})
   for index, cell in plan.cells {
+    invariant every number, tally in tallies {
+      tally.rates == range_list(0, index).sum(done => if is_in_block(layout, done, number) {
+        rate_at(plan, dosing, done)
+      } else {
+        0
+      })
+    }
+
+    invariant tallies.sum(tally => tally.rates)
+      == range_list(0, index).sum(done => rate_at(plan, dosing, done))
+
     if layout.owner(index) is some(number) { tallies[number].add(plan, dosing, cell) }
   }
 
@@ -50,11 +66,8 @@ pub fn Order.new(plan: Plan, dosing: Dosing) -> Order {
   }
 }
 
-spec fn is_in_block(plan: Plan, index: Int, number: Int) -> Bool {
-  0 <= index < plan.cells.size
-    and plan.layout is some(layout)
-    and layout.owner(index) is some(owner)
-    and owner == number
+spec fn is_in_block(layout: Layout, index: Int, number: Int) -> Bool {
+  0 <= index < layout.grid.cell_count() and layout.owner(index) is some(owner) and owner == number
 }
 
 spec fn rate_at(plan: Plan, dosing: Dosing, index: Int) -> Int {
