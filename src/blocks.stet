@@ -1,9 +1,7 @@
 // Reads the vineyard's blocks from a CSV file, which has a row for each corner.
-import printf
 import ./outline { Flaw, Outline }
-import ./samples { BadFile, Place, parse_places }
+import ./places { BadFile, Place }
 
-// The name is as it's shown, with no control characters.
 pub data Block { name: Text, outline: Outline }
 
 pub type BadBlocks =
@@ -24,21 +22,23 @@ pub fn BadBlocks.message(self) -> Text {
 pub fn parse(text: Str) -> List<Block> {
   // Every row's name has been checked against all the others.
   claim if succeeds {
-    last parse_places<()> returned places
+    last places.parse<Place> returned rows
       and last check_spellings(checked) returned _
-      and identical(checked, places)
+      and identical(checked, rows)
   }
 
-  corners = parse_places(text, [], _ => ()) catch problem { fail BadBlocks.bad_file(problem) }
+  corners = places.parse(text, [], row => row.place) catch problem {
+    fail BadBlocks.bad_file(problem)
+  }
 
   // This comes first, since a slip in a name can also spoil an outline.
   check_spellings(corners)
 
-  var blocks = List<Block>(), names = Set<Text>()
-  for rows in corners.chunks_by(corner => corner.name) {
-    (line, name) = (rows[0].line, printf.replace_control_chars(rows[0].name))
-    if names.has(rows[0].name) { fail BadBlocks.name_returns(line, name) }
-    names.add(rows[0].name)
+  var blocks = List<Block>(), spellings = Set<Text>()
+  for rows in corners.chunks_by(corner => corner.spelling) {
+    (line, name) = (rows[0].line, rows[0].name())
+    if spellings.has(rows[0].spelling) { fail BadBlocks.name_returns(line, name) }
+    spellings.add(rows[0].spelling)
 
     shape = Outline(rows.map(row => row.at)) catch flaw {
       fail BadBlocks.bad_outline(line, name, flaw)
@@ -50,27 +50,27 @@ pub fn parse(text: Str) -> List<Block> {
   blocks
 }
 
-fn check_spellings(corners: [Place<()>]) {
+fn check_spellings(corners: [Place]) {
   claim fails == any a in corners {
     any b in corners {
-      a.name != b.name and a.name.lower_ascii() == b.name.lower_ascii()
+      a.spelling != b.spelling and a.spelling.lower_ascii() == b.spelling.lower_ascii()
     }
   }
 
-  var spellings = Map<Text, Text>()
+  var firsts = Map<Text, Place>()
   for index, corner in corners {
-    invariant every seen in corners[..index] { spellings.get(seen.name.lower_ascii()) == seen.name }
-    invariant every key, name in spellings {
-      key == name.lower_ascii() and any seen in corners[..index] { seen.name == name }
+    invariant every seen in corners[..index] {
+      firsts.get(seen.spelling.lower_ascii()) is some(first) and first.spelling == seen.spelling
     }
 
-    earlier = spellings.get_or_insert(corner.name.lower_ascii(), corner.name)
-    if earlier != corner.name {
-      fail BadBlocks.two_spellings(
-        corner.line,
-        printf.replace_control_chars(corner.name),
-        printf.replace_control_chars(earlier),
-      )
+    invariant every key, first in firsts {
+      key == first.spelling.lower_ascii()
+        and any seen in corners[..index] { seen.spelling == first.spelling }
+    }
+
+    earlier = firsts.get_or_insert(corner.spelling.lower_ascii(), corner)
+    if earlier.spelling != corner.spelling {
+      fail BadBlocks.two_spellings(corner.line, corner.name(), earlier.name())
     }
   }
 }

@@ -1,10 +1,10 @@
 // Finds the headings of a file that may not be valid CSV, or UTF-8. The csv library gives no cells
 // for a malformed row, and a slip in one heading mustn't leave a file of samples unprotected.
-import ./samples { is_empty_row }
+import ./places { is_empty_row }
 
 const line_breaks = ascii_set("\r\n")
 
-type Place = cell_start | unquoted | in_quotes | after_quote
+type State = cell_start | unquoted | in_quotes | after_quote
 
 // Returns the cells of the first row that isn't empty, and asks for no line after it.
 pub fn find<E>(next_line: fn() -> List<u8>? fails E) -> List<Text> {
@@ -23,27 +23,27 @@ pub fn find<E>(next_line: fn() -> List<u8>? fails E) -> List<Text> {
 }
 
 fn read_row<E>(next_line: fn() -> List<u8>? fails E) -> List<Text> {
-  var cells = List<Text>(), cell = "", place = Place.cell_start
+  var cells = List<Text>(), cell = "", state = State.cell_start
   while next_line() is some(line) {
     text = line.utf8_lossy() + "\n"
     for char in text.chars {
-      match (place, char) {
-        (:cell_start, '"') => place = :in_quotes
-        (:in_quotes, '"') => place = :after_quote
+      match (state, char) {
+        (:cell_start, '"') => state = :in_quotes
+        (:in_quotes, '"') => state = :after_quote
         (:in_quotes, _) | (:after_quote, '"') => {
           cell.push_char(char)
-          place = :in_quotes
+          state = :in_quotes
         }
         (_, ',' | '\r' | '\n') => {
           cells.push(replace(edit cell, ""))
-          place = :cell_start
+          state = :cell_start
           if char == ',' { continue }
           if not is_empty_row(cells) { return cells }
           cells.clear()
         }
         else => {
           cell.push_char(char)
-          place = :unquoted
+          state = :unquoted
         }
       }
     }

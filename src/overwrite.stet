@@ -1,7 +1,7 @@
 // Refuses an --out that would replace samples or blocks.
 import io
 import ./first_row
-import ./samples
+import ./places
 
 pub table Overwrite | message: Str {
   samples           | "--out would overwrite the samples"
@@ -31,5 +31,5 @@ pub fn check_not_other_input(output: Path) {
 fn looks_like_input(path: Path) -> Bool {
   if io.stat(path)?.kind != :file { return false }
   var file = io.reader(path)
-  samples.are_sample_headings(first_row.find(() => file.read_line()))
+  places.are_headings(first_row.find(() => file.read_line()))
 }

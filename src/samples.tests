@@ -26,8 +26,8 @@ test "says what's wrong with a file, and where" {
   expect problem("name,x,y,value\n ,0,0,1\n") == "line 2: the sample has no name"
   expect problem("name,x,y,value\nA,0,0,1\nB,0,2e9,1\n")
     == "line 3: y has to be a number from -1000000000 to 1000000000"
-  expect parse("name,x,y,value\nA,0,0,1,5\n", "value") fails :not_csv(_)
-  expect parse("name,x,X,y,value\n", "value") fails :not_csv(_)
+  expect parse("name,x,y,value\nA,0,0,1,5\n", "value") fails :bad_file(:not_csv(_))
+  expect parse("name,x,X,y,value\n", "value") fails :bad_file(:not_csv(_))
 }
 
 test "a column that's needed can't be repeated, and a row can't be short or long" {

@@ -1,7 +1,6 @@
 // Draws a plan as an SVG picture, with one panel for each quantity.
 import markup
 import math { pi }
-import printf
 import ./geometry { Point, format_length }
 import ./grid { Grid }
 import ./layers { Layer, Quantity, Shade, band_count }
@@ -114,7 +113,7 @@ fn sample_dots(plan: Plan, frame: Frame) -> List<Html> {
   var dots = List<Html>()
   for sample in shown {
     (x, y) = frame.pixels(plan.grid, sample.at)
-    tooltip = "{printf.replace_control_chars(sample.name)}: {sample.reading}"
+    tooltip = "{sample.name}: {sample.reading}"
     dots.push("""
       <circle cx="{x.to_fixed(1)}" cy="{y.to_fixed(1)}" r="{radius}" fill="black" stroke="white" stroke-width="{scale.map(width => format_amount(width))}"><title>{tooltip}</title></circle>
 
