@@ -10,7 +10,7 @@ pub data NotPositiveDefinite { row: Int }
 
 // Distant samples give numbers whose products are subnormal, which some processors multiply very
 // slowly. So any below this count as 0. That's far less than rounding loses from a number near 1.
-const negligible = 1e-100
+pub const negligible = 1e-100
 
 // `entry(row, column)` gives A, whose diagonal has to be near 1. It's only asked about the lower
 // triangle.
@@ -49,18 +49,18 @@ pub fn Factor.solve(self, b: [F64]) -> List<F64> {
 fn Factor.solve_lower(self, edit x: [F64]) {
   for i in 0..@size {
     row = @row(i)
-    x[i] = divide(x[i] - math.dot(row[..i], x[..i]), row[i])
+    x[i] = divide_unless_negligible(x[i] - math.dot(row[..i], x[..i]), row[i])
   }
 }
 
 fn Factor.solve_upper(self, edit x: [F64]) {
   for i in reverse 0..@size {
     row = @row(i)
-    x[i] = divide(x[i], row[i])
+    x[i] = divide_unless_negligible(x[i], row[i])
     for j in 0..i { x[j] -= row[j] * x[i] }
   }
 }
 
-fn divide(number: F64, diagonal: F64) -> F64 {
+fn divide_unless_negligible(number: F64, diagonal: F64) -> F64 {
   if number.abs() < negligible { 0.0 } else { number / diagonal }
 }

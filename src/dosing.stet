@@ -14,7 +14,7 @@ pub data Prescription { rate: Rate, is_capped: Bool }
 
 // A need that's over a multiple of the step by less than this share of itself isn't rounded up.
 // That comes on top of what rounding the estimate may have added.
-const rounding_allowance = 1e-9
+const need_tolerance = 1e-9
 
 pub fn Dosing.for_cell(self, plan: Plan, cell: Cell) -> Prescription? {
   claim (result is none) == (cell is not :estimated(_))
@@ -31,15 +31,15 @@ pub fn Dosing.for_cell(self, plan: Plan, cell: Cell) -> Prescription? {
   @for_shortfall(plan.shortfall(prediction), prediction.rounding_error())
 }
 
-// Rounding may have made the shortfall too large, by less than `error`.
-fn Dosing.for_shortfall(self, shortfall: F64, error: F64) -> Prescription {
+// Rounding may have made the shortfall too large, by less than `rounding_error`.
+fn Dosing.for_shortfall(self, shortfall: F64, rounding_error: F64) -> Prescription {
   claim (result.rate > 0) == (shortfall > 0.0) and result.rate <= @max_rate
   claim if result.is_capped { result.rate == @max_rate } else { result.rate % @step == 0 }
 
   // A rate that meets the minimum stays as it is. Any other is raised to meet it, by no step more
   // than that takes, and is only capped if no multiple of the step is within both limits.
   claim if shortfall > 0.0 {
-    unraised = @steps_to_meet(shortfall, error) * @step
+    unraised = @steps_to_meet(shortfall, rounding_error) * @step
     if unraised >= @min_rate {
       result.rate == min(unraised, @max_rate) and result.is_capped == (unraised > @max_rate)
     } else {
@@ -48,16 +48,16 @@ fn Dosing.for_shortfall(self, shortfall: F64, error: F64) -> Prescription {
     }
   }
 
-  needed = if shortfall > 0.0 { @steps_to_meet(shortfall, error) * @step } else { 0 }
+  needed = if shortfall > 0.0 { @steps_to_meet(shortfall, rounding_error) * @step } else { 0 }
   wanted = if 0 < needed < @min_rate { @min_rate.round_up(@step) } else { needed }
 
   // The cut comes last, since the step can take a raised rate over the maximum too.
   Prescription { rate: min(wanted, @max_rate), is_capped: wanted > @max_rate }
 }
 
-fn Dosing.steps_to_meet(self, shortfall: F64, error: F64) -> Int {
+fn Dosing.steps_to_meet(self, shortfall: F64, rounding_error: F64) -> Int {
   need = shortfall * @dose
-  allowance = rounding_allowance * need + error * @dose
+  allowance = need_tolerance * need + rounding_error * @dose
 
   // Going by the nearest multiple keeps any allowance from taking off more than half a step.
   nearest = (need / F64(@step)).round()

@@ -6,7 +6,8 @@ import ./model { advice }
 import ./neighbors { Neighbor }
 import ./variogram { Shape, Variogram }
 
-// The estimate can be trusted to `places` decimal places.
+// The estimate can be trusted to `places` decimal places, of which there can be up to 318. That's
+// an i16 since a plan holds a Prediction for each cell, and an Int would take 30% more memory.
 pub type Prediction { pub readonly estimate: F64, pub readonly variance: F64, places: i16 }
   claim @variance >= 0.0
 
@@ -17,11 +18,11 @@ pub fn Prediction.rounding_error(self) -> F64 { F64(10).powi(-Int(@places)) }
 // added to them.
 pub data NegativeVariance { shape: Shape, cell: Point }
 
-// `error` is the expected squared error of the weighted average, as a share of the sill.
-data Solution { weights: List<F64>, error: F64 }
+// `relative_variance` is the weighted average's expected squared error, as a share of the sill.
+data Solution { weights: List<F64>, relative_variance: F64 }
 
-// How far below 0 rounding can take an error of 0, for weights of ordinary size.
-const rounding_allowance = 1e-12
+// How far below 0 rounding can take a relative variance of 0, for weights of ordinary size.
+const variance_tolerance = 1e-12
 
 // An estimate is kept to this many digits of its largest reading.
 const estimate_digits = 11
@@ -42,15 +43,15 @@ pub fn predict(variogram: Variogram, neighbors: [Neighbor], cell: Point) -> Pred
     }
   }
 
-  Solution { weights, error } = solve(variogram, neighbors, cell)
-  if error < -rounding_allowance * (1.0 + math.dot(weights, weights)) {
+  Solution { weights, relative_variance } = solve(variogram, neighbors, cell)
+  if relative_variance < -variance_tolerance * (1.0 + math.dot(weights, weights)) {
     fail NegativeVariance { shape: variogram.parameters.shape, cell }
   }
 
   readings = neighbors.map(neighbor => F64(neighbor.reading))
   places = places_for(readings.max() else panic("there's a neighbor"))
   estimate = weighted_average(weights, readings, places)
-  variance = error * variogram.parameters.sill
+  variance = relative_variance * variogram.parameters.sill
   if not estimate.is_finite() or not variance.is_finite() {
     panic("the model's margin keeps the weights finite")
   }
@@ -95,8 +96,8 @@ fn solve(variogram: Variogram, neighbors: [Neighbor], cell: Point) -> Solution {
   multiplier = (math.sum(weights) - 1.0) / math.sum(correction)
   for i in 0..weights.size { weights[i] -= multiplier * correction[i] }
 
-  error = 1.0 - math.dot(weights, with_cell) - multiplier
-  Solution { weights, error }
+  relative_variance = 1.0 - math.dot(weights, with_cell) - multiplier
+  Solution { weights, relative_variance }
 }
 
 pub fn NegativeVariance.message(self) -> Text {

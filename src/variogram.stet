@@ -1,4 +1,5 @@
 // Says how alike the readings at two points tend to be.
+import ./cholesky { negligible }
 import ./ellipse { Ellipse }
 import ./geometry { Distance, Point }
 
@@ -15,10 +16,12 @@ fn Shape.similarity(self, lag: F64) -> F64 {
   }
 }
 
-// It's cut off at about 1e-104, which the solver would drop anyway, since `exp` is very slow when
-// it underflows.
+// `exp` is very slow when it underflows, so a curve is cut off once it's below a ten-thousandth of
+// what the solver would drop anyway.
+const max_exponent = (-(negligible / 10_000.0).ln()).ceil()
+
 fn decay(exponent: F64) -> F64 {
-  if exponent > 240.0 { 0.0 } else { (-exponent).exp() }
+  if exponent > max_exponent { 0.0 } else { (-exponent).exp() }
 }
 
 // The linear shape is only sure to be positive definite for points along one straight line.
