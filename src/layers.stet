@@ -9,7 +9,7 @@ pub table Quantity | title: Str {
   deviation        | "Uncertainty: the square root of the variance"
 }
 
-pub const band_count = 5
+const band_count = 5
 
 // A map whose values differ by less than this share has one band, or it would be a map of rounding.
 const least_spread = 1e-9
@@ -71,23 +71,43 @@ fn Layer.band_of(self, value: F64) -> Band {
 
 // Lists each shade that this layer can have, with its meaning.
 pub fn Layer.legend(self, plan: Plan) -> List<(Shade, Text)> {
-  var entries = List<(Shade, Text)>()
-  if @quantity == :shortfall {
-    entries.push((:enough, "none: at least {format_amount(plan.target)}"))
+  legend_shades(plan, @quantity, @bands_used()).map(shade => (shade, @meaning(plan, shade)))
+}
+
+// The most entries that a legend for this plan could have, whatever its cells' values are.
+pub fn longest_legend(plan: Plan) -> Int {
+  var longest = 0
+  for quantity in Quantity.all {
+    longest = max(longest, legend_shades(plan, quantity, band_count).size)
   }
 
-  if @low < @high {
-    for band in 0..band_count {
-      entries.push((:band(band), "{@edge(band)} to {@edge(band + 1)}"))
-    }
-  } else if @low == @high and @quantity != :shortfall {
-    entries.push((:band(0), format_amount(@low, legend_digits)))
-  }
+  longest
+}
 
-  entries.push((:unsupported(:too_few_neighbors), "unsupported: too few samples nearby"))
-  entries.push((:unsupported(:outside_sampled_area), "unsupported: outside the sampled area"))
-  if plan.layout is not none { entries.push((:outside_blocks, "outside the blocks")) }
-  entries
+fn legend_shades(plan: Plan, quantity: Quantity, bands: Int) -> List<Shade> {
+  var shades = List<Shade>()
+  if quantity == :shortfall { shades.push(:enough) }
+  for band in 0..bands { shades.push(:band(band)) }
+  shades.push(:unsupported(:too_few_neighbors))
+  shades.push(:unsupported(:outside_sampled_area))
+  if plan.layout is not none { shades.push(:outside_blocks) }
+  shades
+}
+
+// There's none if no cell has an estimate, or on a map of shortfalls if none is short.
+fn Layer.bands_used(self) -> Int {
+  if @low < @high { band_count } else if @low == @high and @quantity != :shortfall { 1 } else { 0 }
+}
+
+fn Layer.meaning(self, plan: Plan, shade: Shade) -> Text {
+  match shade {
+    :enough => "none: at least {format_amount(plan.target)}"
+    :band(_) if @low == @high => format_amount(@low, legend_digits)
+    :band(band) => "{@edge(band)} to {@edge(band + 1)}"
+    :unsupported(:too_few_neighbors) => "unsupported: too few samples nearby"
+    :unsupported(:outside_sampled_area) => "unsupported: outside the sampled area"
+    :outside_blocks => "outside the blocks"
+  }
 }
 
 // An edge gets extra digits until its last is worth at most a tenth of a band.

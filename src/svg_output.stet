@@ -3,10 +3,11 @@ import markup
 import math { pi }
 import ./geometry { Point, format_length }
 import ./grid { Grid }
-import ./layers { Layer, Quantity, Shade, band_count }
+import ./layers { Layer, Quantity, Shade, longest_legend }
 import ./layout { Layout }
 import ./numbers { format_amount }
 import ./plan { Plan }
+import ./samples { Sample }
 
 // These are in pixels.
 const margin = 24
@@ -39,9 +40,7 @@ fn Frame.pixels(self, grid: Grid, point: Point) -> (F64, F64) {
 
 pub fn draw(plan: Plan) -> Text {
   frame = Frame(plan.grid)
-  legend_rows = band_count + if plan.layout is none { 4 } else { 5 }
-  tallest_legend = F64(legend_rows * legend_row_height)
-  panel_height = F64(heading_height + margin) + max(frame.height, tallest_legend).ceil()
+  panel_height = F64(heading_height + margin) + max(frame.height, legend_height(plan)).ceil()
   width = frame.width.ceil() + F64(3 * margin + legend_width)
   height = panel_height * F64(Quantity.all.size) + F64(2 * margin)
 
@@ -102,25 +101,32 @@ fn cells(plan: Plan, layer: Layer) -> List<Html> {
   paths
 }
 
-fn sample_dots(plan: Plan, frame: Frame) -> List<Html> {
-  shown = plan.samples.filter(sample => {
-    (x, y) = frame.pixels(plan.grid, sample.at)
-    0.0 <= x <= frame.width and 0.0 <= y <= frame.height
-  })
+// A sample at its place in a panel, in pixels.
+data Dot { x: F64, y: F64, tooltip: Text }
 
-  scale = dot_scale(plan, frame, shown.size)
+// A sample that's off the map has no dot.
+fn Frame.dot(self, grid: Grid, sample: Sample) -> Dot? {
+  (x, y) = @pixels(grid, sample.at)
+  if not (0.0 <= x <= @width and 0.0 <= y <= @height) { return none }
+  Dot { x, y, tooltip: "{sample.name}: {sample.reading}" }
+}
+
+fn sample_dots(plan: Plan, frame: Frame) -> List<Html> {
+  dots = plan.samples.filter_map(sample => frame.dot(plan.grid, sample))
+  scale = dot_scale(plan, frame, dots.size)
   radius = format_amount(dot_radius * (scale else 1.0))
-  var dots = List<Html>()
-  for sample in shown {
-    (x, y) = frame.pixels(plan.grid, sample.at)
-    tooltip = "{sample.name}: {sample.reading}"
-    dots.push("""
-      <circle cx="{x.to_fixed(1)}" cy="{y.to_fixed(1)}" r="{radius}" fill="black" stroke="white" stroke-width="{scale.map(width => format_amount(width))}"><title>{tooltip}</title></circle>
+
+  // An attribute that's none is left out, so a full-size dot has SVG's default border of a pixel.
+  border = scale.map(width => format_amount(width))
+  var circles = List<Html>()
+  for dot in dots {
+    circles.push("""
+      <circle cx="{dot.x.to_fixed(1)}" cy="{dot.y.to_fixed(1)}" r="{radius}" fill="black" stroke="white" stroke-width="{border}"><title>{dot.tooltip}</title></circle>
 
       """)
   }
 
-  dots
+  circles
 }
 
 // Returns how much to scale the dots and their borders by, or none if they keep their size.
@@ -186,6 +192,9 @@ fn name_places(layout: Layout) -> List<(F64, F64)> {
 
   places
 }
+
+// Every panel has room for the longest list of shades, and for the sample's dot below it.
+fn legend_height(plan: Plan) -> F64 { F64((longest_legend(plan) + 1) * legend_row_height) }
 
 fn legend(plan: Plan, layer: Layer) -> List<Html> {
   var rows = List<Html>(), top = 0
