@@ -105,7 +105,7 @@ pub fn Area.covers(self, point: Point) -> Bool {
 }
 
 // How far `a` is ahead of `b` in the direction (east, north), times that direction's length.
-pub spec fn lead(a: Point, b: Point, east: Int, north: Int) -> Int {
+spec fn lead(a: Point, b: Point, east: Int, north: Int) -> Int {
   (a.x.units - b.x.units) * east + (a.y.units - b.y.units) * north
 }
 

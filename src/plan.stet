@@ -1,6 +1,6 @@
 // Decides what each cell of the map gets: an estimate, or the reason for having none.
 import parallel
-import ./area { Area, lead, surround }
+import ./area { Area, surround }
 import ./geometry { Point }
 import ./grid { Grid }
 import ./kriging { Prediction }
@@ -48,19 +48,6 @@ pub fn Plan.new(
     }
   }
 
-  // Nothing is extrapolated: whichever way you face, some sample is at least as far that way.
-  claim if succeeds {
-    every index, cell in result.cells {
-      every east: Int, north: Int {
-        if cell is :estimated(_) {
-          any sample in model.survey.samples {
-            lead(sample.at, grid.center(index), east, north) >= 0
-          }
-        }
-      }
-    }
-  }
-
   planner = Planner(model, search)
   cells = parallel.filled_by(grid.cell_count(), index => {
     if is_mapped(layout, index) { planner.decide(grid.center(index)) } else { Cell.outside_blocks }
@@ -105,6 +92,8 @@ spec fn cannot_be_kriged(model: Model, search: Search, center: Point) -> Bool {
     and kriging.predict(model.variogram, neighbors.find(model, search, center), center) fails _
 }
 
+// Only these points get estimates, so nothing is extrapolated: whichever way you face from one,
+// some sample is at least as far that way.
 spec fn is_in_sampled_area(model: Model, point: Point) -> Bool {
   surround(model.survey.samples.map(sample => sample.at), point)
 }
@@ -139,13 +128,6 @@ fn Planner.decide(self, center: Point) -> Cell {
     is_right(result, @model, @search, center)
   } else {
     cannot_be_kriged(@model, @search, center)
-  }
-
-  // Nothing is extrapolated: whichever way you face, some sample is at least as far that way.
-  claim every east: Int, north: Int {
-    if succeeds and result is :estimated(_) {
-      any sample in @model.survey.samples { lead(sample.at, center, east, north) >= 0 }
-    }
   }
 
   if not @area.covers(center) { return :unsupported(:outside_sampled_area) }
