@@ -13,6 +13,7 @@ import random
 import re
 import subprocess
 from collections import Counter
+from dataclasses import dataclass
 from decimal import Decimal
 from fractions import Fraction
 from xml.etree import ElementTree
@@ -28,6 +29,36 @@ CURVES = {
 
 # Counts the kinds of case that came up, so that none can drop out of the draws unnoticed.
 seen = Counter()
+
+
+@dataclass
+class Amounts:
+    """What an estimated cell has. The largest reading that it uses sets its rate's allowance."""
+
+    estimate: float
+    variance: float
+    shortfall: float
+    largest_reading: float
+
+
+@dataclass
+class Plan:
+    """`owners` has each center's block or "", and `cells` its status and any Amounts."""
+
+    xs: list
+    ys: list
+    owners: dict
+    cells: dict
+
+    def count(self, status):
+        return sum(own == status for own, _ in self.cells.values())
+
+
+class Refusal(Exception):
+    """The message has to hold `kind` and `detail`, and to name just the `samples`, if given."""
+
+    def __init__(self, exit_code, kind, detail="", samples=None):
+        self.exit_code, self.kind, self.detail, self.samples = exit_code, kind, detail, samples
 
 
 def millionths(length):
@@ -128,8 +159,8 @@ def expected_cell(options, readings, cell):
         solution = solve(matrix, right)
         estimate = sum(weight * readings[at] for weight, at in zip(solution, near))
         variance = sum(a * b for a, b in zip(solution, right))
-    largest = max(readings[at] for at in near)
-    return "estimated", [estimate, variance, max(options["target"] - estimate, 0), largest]
+    shortfall = max(options["target"] - estimate, 0)
+    return "estimated", Amounts(estimate, variance, shortfall, max(readings[at] for at in near))
 
 
 def sides(corners):
@@ -170,11 +201,11 @@ def expected_block(blocks, cell):
     return ""
 
 
-def uncut_rate(options, shortfall, largest_reading):
+def uncut_rate(options, amounts):
     dose, step = Fraction(options["dose"]), options.get("rate-step", 1)
-    need, digit = Fraction(shortfall) * dose, 0
-    if largest_reading:
-        digit = min(Fraction(10) ** (Decimal(largest_reading).adjusted() - 10), 1)
+    need, digit = Fraction(amounts.shortfall) * dose, 0
+    if amounts.largest_reading:
+        digit = min(Fraction(10) ** (Decimal(amounts.largest_reading).adjusted() - 10), 1)
     allowance = min(need / 10**9 + digit * dose, Fraction(step, 2))
     rate = step * max(need // step + (need % step >= allowance), 1) if need else 0
     seen["a need that's a multiple"] += need > 0 and abs(need - rate) < allowance
@@ -201,6 +232,61 @@ def expected_grid(options, places):
     return centers(west, east), centers(south, north)[::-1]
 
 
+def refuse_bad_input(samples, options):
+    """Raises the first Refusal that's due before the grid is laid."""
+    if options.get("min-rate", 0) > options.get("max-rate", 0):
+        raise Refusal(2, "--min-rate can't be above --max-rate")
+
+    blocks = options.get("blocks", {})
+    if any(max(map(abs, at)) > 10**9 * UNIT for corners in blocks.values() for at in corners):
+        raise Refusal(2, "has to be a number from")
+    for name, corners in blocks.items():
+        if not is_simple(corners):
+            raise Refusal(2, "the outline of", f'block "{name}"')
+
+    readings = dict(samples)
+    disputed = {at for at, reading in samples if readings[at] != reading}
+    if disputed:
+        guilty = [(f"S{i}", str(i + 2)) for i, (at, _) in enumerate(samples) if at in disputed]
+        raise Refusal(1, "samples at one location disagree", samples=guilty)
+
+
+def refuse_bad_model(options, readings):
+    sill = options["sill"]
+    correlations = [[1 - variogram(options, a, b) / sill for b in readings] for a in readings]
+    least = least_eigenvalue(correlations)
+    seen["an eigenvalue that's clearly negative"] += least < -1e-3
+    seen["an eigenvalue just under the margin"] += 5e-10 < least <= 1e-9
+    seen["an eigenvalue just over the margin"] += 1e-9 < least < 2e-9
+    if least <= 1e-9:
+        raise Refusal(1, "matrix for these samples isn't positive definite")
+
+
+def expected_plan(samples, options):
+    """Raises the first Refusal that's due, if any is."""
+    refuse_bad_input(samples, options)
+    readings, blocks = dict(samples), options.get("blocks", {})
+    xs, ys = expected_grid(options, readings)
+    owners = {(x, y): expected_block(blocks, (x, y)) for y in ys for x in xs}
+    for name in blocks:
+        if name not in owners.values():
+            raise Refusal(2, "gets no cell", f'block "{name}"')
+
+    refuse_bad_model(options, readings)
+    outside = ("outside_blocks", None)
+    cells = {
+        at: outside if blocks and not name else expected_cell(options, readings, at)
+        for at, name in owners.items()
+    }
+    for (x, y), (_, amounts) in cells.items():
+        if amounts and amounts.variance < 0:
+            raise Refusal(1, "it gives a negative variance", f"at ({spell(x)}, {spell(y)}),")
+
+    seen["samples that agree"] += len(readings) < len(samples)
+    seen["a map"] += 1
+    return Plan(xs, ys, owners, cells)
+
+
 def run(samples, options):
     with open("survey.csv", "w") as file:
         file.write("name,x,y,value\n")
@@ -219,8 +305,19 @@ def run(samples, options):
     return subprocess.run(command, capture_output=True, text=True)
 
 
-def check_rows(printed, cells, extras):
-    """`extras` has each cell's text in any further columns."""
+def extra_columns(options, plan):
+    """Returns each cell's text in any columns that follow the shortfall."""
+    columns = {"block": plan.owners} if "blocks" in options else {}
+    if "dose" in options:
+        columns["rate"] = {
+            at: str(min(uncut_rate(options, amounts), options["max-rate"])) if amounts else ""
+            for at, (_, amounts) in plan.cells.items()
+        }
+    return columns
+
+
+def check_rows(printed, options, plan):
+    cells, extras = plan.cells, extra_columns(options, plan)
     heading, *rows = printed.splitlines()
     assert heading == ",".join(["x,y,status,estimate,variance,shortfall", *extras]), heading
     assert len(rows) == len(cells), (len(rows), len(cells))
@@ -233,19 +330,20 @@ def check_rows(printed, cells, extras):
             assert fields[3:] == ["", "", ""], row
         else:
             # The program prints six significant digits.
-            for text, amount in zip(fields[3:], amounts):
+            shown = amounts.estimate, amounts.variance, amounts.shortfall
+            for text, amount in zip(fields[3:], shown, strict=True):
                 assert math.isclose(float(text), amount, rel_tol=6e-6), (row, amounts)
         seen[status] += 1
 
 
-def check_order(result, options, cells, owners):
+def check_order(result, options, plan):
     area = Fraction(millionths(options["cell"]), 100 * UNIT) ** 2
     hectares = lambda count: f"{float(count * area):g}"
     rows = [["block", "hectares", "unsupported_ha", "short_ha", "capped_ha", "kilograms"]]
     total = left_out = 0
     for name in options["blocks"]:
-        own = [amounts for at, (_, amounts) in cells.items() if owners[at] == name]
-        uncut = [uncut_rate(options, *amounts[2:]) for amounts in own if amounts and amounts[2] > 0]
+        own = [amounts for at, (_, amounts) in plan.cells.items() if plan.owners[at] == name]
+        uncut = [uncut_rate(options, amounts) for amounts in own if amounts and amounts.shortfall]
         capped = sum(rate > options["max-rate"] for rate in uncut)
         kilograms = math.ceil(sum(min(rate, options["max-rate"]) * area for rate in uncut))
         counts = [len(own), own.count(None), len(uncut), capped]
@@ -263,9 +361,9 @@ def expected_maps(cells):
     marks = {"unsupported:outside_sampled_area": ".", "unsupported:too_few_neighbors": "?"}
     marks["outside_blocks"] = "~"
     estimated = {at: amounts for at, (_, amounts) in cells.items() if amounts}
-    shortfalls = {at: amounts[2] for at, amounts in estimated.items() if amounts[2] > 0}
-    estimates = {at: amounts[0] for at, amounts in estimated.items()}
-    deviations = {at: math.sqrt(amounts[1]) for at, amounts in estimated.items()}
+    shortfalls = {at: amounts.shortfall for at, amounts in estimated.items() if amounts.shortfall}
+    estimates = {at: amounts.estimate for at, amounts in estimated.items()}
+    deviations = {at: math.sqrt(amounts.variance) for at, amounts in estimated.items()}
 
     def bands(value, low, high):
         """Rounding decides between two bands for a value that's on the line between them."""
@@ -356,7 +454,7 @@ def check_maps(maps, expected, columns, rows):
 
 def check_warnings(summary, samples, cells):
     """The warnings that are due follow the line on the target, in order, and no others do."""
-    estimates = [amounts[0] for _, amounts in cells.values() if amounts]
+    estimates = [amounts.estimate for _, amounts in cells.values() if amounts]
     readings = [reading for _, reading in samples]
     low, high = min(readings), max(readings)
     above = sum(4 * (estimate - high) > high - low > 0 for estimate in estimates)
@@ -382,101 +480,55 @@ def check_warnings(summary, samples, cells):
     seen["equal readings"] += low == high and len(estimates) > 1
 
 
-def check_refusal(result, explanation):
-    assert result.returncode == 1 and result.stdout == "" and explanation in result.stderr, result
-    seen[explanation] += 1
+def check_summary(printed, samples, options, plan):
+    summary = printed.splitlines()
+    assert summary[:4] == [
+        f"Sampled locations: {len(dict(samples))}",
+        f"Cells: {len(plan.xs)} by {len(plan.ys)}, each {options['cell']} wide",
+        f"Estimated: {plan.count('estimated')}",
+        f"Unsupported: {plan.count('unsupported:outside_sampled_area')} outside the sampled area, "
+        f"{plan.count('unsupported:too_few_neighbors')} with too few samples nearby",
+    ], printed
+
+    # With a dose, the last line is the product, which check_order judges.
+    check_warnings(summary[:-1] if "dose" in options else summary, samples, plan.cells)
 
 
-def check_block_refusal(result, name, kind):
-    assert result.returncode == 2 and result.stdout == "", result
-    assert f'block "{name}"' in result.stderr and kind in result.stderr, (name, result)
-    seen[kind] += 1
+def check_drawings(text, svg, samples, options, plan):
+    columns, rows = len(plan.xs), len(plan.ys)
+    for maps in text_maps(text), svg_maps(svg, columns, rows):
+        check_maps(maps, expected_maps(plan.cells), columns, rows)
+    check_dots(svg, samples, plan.xs, plan.ys, millionths(options["cell"]), plan.count("estimated"))
+
+
+def check_refusal(result, refusal):
+    assert result.returncode == refusal.exit_code and result.stdout == "", result
+    assert refusal.kind in result.stderr and refusal.detail in result.stderr, (refusal, result)
+    if refusal.samples:
+        named = re.findall(r"(S\d+) \(line (\d+)\)", result.stderr)
+        assert sorted(named) == sorted(refusal.samples), result.stderr
+    seen[refusal.kind] += 1
 
 
 def compare(samples, given):
-    options, readings, result = with_defaults(given), dict(samples), run(samples, given)
-    if options.get("min-rate", 0) > options.get("max-rate", 0):
-        assert result.returncode == 2 and result.stdout == "", result
-        assert "--min-rate can't be above --max-rate" in result.stderr, result
-        seen["a minimum above the maximum"] += 1
+    options, result = with_defaults(given), run(samples, given)
+    try:
+        plan = expected_plan(samples, options)
+    except Refusal as refusal:
+        check_refusal(result, refusal)
         return
 
-    blocks = options.get("blocks", {})
-    if any(max(map(abs, at)) > 10**9 * UNIT for corners in blocks.values() for at in corners):
-        assert result.returncode == 2 and "has to be a number from" in result.stderr, result
-        return
+    def in_format(form):
+        other = run(samples, {**given, "format": form})
+        assert other.stderr == result.stderr, (form, other.stderr)
+        return other
 
-    for name, corners in blocks.items():
-        if not is_simple(corners):
-            check_block_refusal(result, name, "the outline of")
-            return
-
-    disputed = {at for at, reading in samples if readings[at] != reading}
-    if disputed:
-        check_refusal(result, "samples at one location disagree")
-        named = sorted(re.findall(r"(S\d+) \(line (\d+)\)", result.stderr))
-        guilty = [(f"S{i}", str(i + 2)) for i, (at, _) in enumerate(samples) if at in disputed]
-        assert named == sorted(guilty), result.stderr
-        return
-
-    xs, ys = expected_grid(options, readings)
-    owners = {(x, y): expected_block(blocks, (x, y)) for y in ys for x in xs}
-    for name in blocks:
-        if name not in owners.values():
-            check_block_refusal(result, name, "gets no cell")
-            return
-
-    sill = options["sill"]
-    correlations = [[1 - variogram(options, a, b) / sill for b in readings] for a in readings]
-    least = least_eigenvalue(correlations)
-    if least <= 1e-9:
-        check_refusal(result, "matrix for these samples isn't positive definite")
-        seen["an eigenvalue that's clearly negative"] += least < -1e-3
-        seen["an eigenvalue just under the margin"] += least > 5e-10
-        return
-
-    outside = ("outside_blocks", None)
-    cells = {
-        at: outside if blocks and not name else expected_cell(options, readings, at)
-        for at, name in owners.items()
-    }
-    for (x, y), (_, amounts) in cells.items():
-        if amounts and amounts[1] < 0:
-            check_refusal(result, "it gives a negative variance")
-            assert f"at ({spell(x)}, {spell(y)})," in result.stderr, (x, y, result.stderr)
-            return
-
-    seen["an eigenvalue just over the margin"] += least < 2e-9
-    seen["samples that agree"] += len(readings) < len(samples)
-    seen["a map"] += 1
     assert result.returncode == 0, result.stderr
-    extras, summary = {"block": owners} if blocks else {}, result.stderr.splitlines()
+    check_rows(result.stdout, options, plan)
+    check_summary(result.stderr, samples, options, plan)
+    check_drawings(in_format("text").stdout, in_format("svg").stdout, samples, options, plan)
     if "dose" in options:
-        extras["rate"] = {
-            at: str(min(uncut_rate(options, *amounts[2:]), options["max-rate"])) if amounts else ""
-            for at, (_, amounts) in cells.items()
-        }
-        order = run(samples, {**given, "format": "order"})
-        assert order.stderr == result.stderr, order.stderr
-        check_order(order, options, cells, owners)
-        summary.pop()
-    check_rows(result.stdout, cells, extras)
-
-    count = Counter(status for status, _ in cells.values())
-    assert summary[:4] == [
-        f"Sampled locations: {len(readings)}",
-        f"Cells: {len(xs)} by {len(ys)}, each {options['cell']} wide",
-        f"Estimated: {count['estimated']}",
-        f"Unsupported: {count['unsupported:outside_sampled_area']} outside the sampled area, "
-        f"{count['unsupported:too_few_neighbors']} with too few samples nearby",
-    ], result.stderr
-    check_warnings(summary, samples, cells)
-
-    text, svg = (run(samples, {**given, "format": form}) for form in ("text", "svg"))
-    assert text.stderr == svg.stderr == result.stderr, (text.stderr, svg.stderr)
-    for maps in text_maps(text.stdout), svg_maps(svg.stdout, len(xs), len(ys)):
-        check_maps(maps, expected_maps(cells), len(xs), len(ys))
-    check_dots(svg.stdout, samples, xs, ys, millionths(options["cell"]), count["estimated"])
+        check_order(in_format("order"), options, plan)
 
 
 def scattered(seed, rng):
@@ -662,7 +714,8 @@ check(two_parcels, 60, dict.fromkeys(DOTS + ["dots on no estimated cell"], 5))
 BLOCKS = ["outside_blocks", "the outline of", "gets no cell", "a block that's partly capped"]
 check(in_blocks, 300, dict.fromkeys(STATUSES + BLOCKS, 10))
 
-MINIMUMS = ["a step up to the minimum", "raised over the maximum", "a minimum above the maximum"]
+TOO_HIGH = "--min-rate can't be above --max-rate"
+MINIMUMS = ["a step up to the minimum", "raised over the maximum", TOO_HIGH]
 check(with_a_minimum, 300, dict.fromkeys(MINIMUMS + ["a block that's partly capped"], 10))
 
 check(whole_needs, 100, {"a need that's a multiple": 500, "a block that's partly capped": 3})
