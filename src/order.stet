@@ -44,6 +44,7 @@ pub fn Order.new(plan: Plan, layout: Layout, dosing: Dosing) -> Order {
 
   var tallies = List.filled(layout.blocks.size, Tally {})
   for index, cell in plan.cells {
+    // The claims above hold of the cells so far.
     invariant every number, tally in tallies {
       tally.rates == range_list(0, index).sum(done => if is_in_block(layout, done, number) {
         rate_at(plan, dosing, done)
