@@ -10,7 +10,7 @@ The weights come from a **variogram**, which is a curve that says how much two r
 
 | Option | What it means |
 |-|-|
-| `--sill` | The **sill** is the top of the curve, where readings are too far apart to be related. It's usually near the variance of all your readings, and it includes the nugget. |
+| `--sill` | The **sill** is the top of the curve, where readings are too far apart to be related. It's in the square of the readings' unit, is usually near the variance of all your readings, and includes the nugget. |
 | `--range` | The **range** is the distance at which the curve reaches the sill. |
 | `--nugget` | The **nugget** is how much readings differ even side by side, as they do from lab error or patchy soil. It's in the sill's unit, and is 0 by default. |
 | `--shape` | The curve rises in a `spherical`, `exponential`, `gaussian` or `linear` way. |
@@ -65,7 +65,7 @@ A summary follows on standard error:
 
 To save the maps as a picture, use `--format svg --out tmp/map.svg` in place of `--format text`. With no `--format`, you get CSV with the columns `x,y,status,estimate,variance,shortfall`. The status is `estimated`, `unsupported:outside_sampled_area` or `unsupported:too_few_neighbors`, and an unsupported cell's last three fields are empty. `--help` lists every option.
 
-A cell is unsupported if it's outside the **sampled area**, which is the shape that a string pulled tight around all the samples would enclose (their convex hull). It's also unsupported if fewer than three samples are within `--radius` of it.
+A cell is unsupported if it's outside the **sampled area**, which is the shape that a string pulled tight around all the samples would enclose (their convex hull). It's also unsupported if it has too few samples nearby, which by default is fewer than three within `--radius`.
 
 Look out for a warning of **wild estimates**. Those are above the file's highest reading, or below its lowest, by more than a quarter of the gap between the two. They're given as they are, and their variance can still be small. A larger `--nugget` or another `--shape` may help. Readings that are all equal never bring the warning.
 
